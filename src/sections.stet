@@ -1,0 +1,36 @@
+// Reads the songbook's files, which are all lists of lines under headings:
+//
+//     # A comment
+//     heading:
+//       an entry
+//       another entry
+
+pub type Sections = Map<Text, List<Text>>
+
+// The songbook is read when the program is built, so a mistake in it stops the build.
+pub fn parse(file: [u8]) -> Sections {
+  text = file.utf8() else panic("a songbook file isn't UTF-8")
+  var sections = Sections(), heading: Str? = none
+  for line in text.lines() {
+    if line.is_blank() or line.trim().starts_with("#") { continue }
+    if line.starts_with(" ") {
+      name = heading else panic("an entry comes before any heading: {line}")
+      sections.get_or_insert(name, []).push(line.trim())
+    } else {
+      heading = line.strip_suffix(":") else panic("a heading has no colon: {line}")
+    }
+  }
+
+  sections
+}
+
+pub fn entries(sections: Sections, heading: Str) -> [Text] {
+  sections.get(heading) else panic("the songbook has no heading {heading}")
+}
+
+test "entries are gathered under their headings, without comments or blank lines" {
+  sections = parse("# Beasts\nowls:\n  barn\n\n  # Rare\n  snowy owl\nmice:\n  field\n")
+  expect sections.keys() == ["owls", "mice"]
+  expect entries(sections, "owls") == ["barn", "snowy owl"]
+  expect entries(sections, "mice") == ["field"]
+}

@@ -7,7 +7,17 @@
 
 pub type Sections = Map<Text, List<Text>>
 
-// The songbook is read when the program is built, so a mistake in it stops the build.
+const songbook = embed "../songbook/"
+
+// Only constants call this, so a mistake in the songbook stops the build.
+pub fn load(file_name: Str) -> Sections {
+  for (name, bytes) in songbook {
+    if name == file_name { return parse(bytes) }
+  }
+
+  panic("the songbook has no file {file_name}")
+}
+
 pub fn parse(file: [u8]) -> Sections {
   text = file.utf8() else panic("a songbook file isn't UTF-8")
   var sections = Sections(), heading: Str? = none

@@ -2,7 +2,7 @@
 # last stress on, as "knot" and "not" do, so they don't count as rhyming with each other.
 
 ack:
-  back crack pack quack rack shack track
+  back crack pack quack rack shack snack track
 air:
   air bear care chair fair hair prayer spare stair=stare there wear
 and:
@@ -77,7 +77,7 @@ un:
 us:
   bus cuss=discuss fuss gus plus us
 uther:
-  another=other brother mother
+  another brother mother other
 uv:
   above dove glove love of shove
 y:

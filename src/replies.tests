@@ -1,0 +1,28 @@
+import ./messages
+
+fn all_replies() -> List<Text> { replies.values().flat_map(lines => lines) }
+
+fn floor_words() -> List<Text> {
+  Set.of(messages.deck.flat_map(message => message.words)).keys()
+}
+
+test "the spec's reply answers YOUR, and not SOCK" {
+  reply = "and that's only a coat coming in through the door."
+  expect choices("YOUR", :cozy).has(reply) and not choices("SOCK", :cozy).has(reply)
+}
+
+test "every reply scans" {
+  expect all_replies().filter(line => not verse.scans(line)) == []
+}
+
+test "every reply rhymes with something that the floor can say" {
+  creaks = floor_words()
+  expect all_replies().filter(line => not creaks.any(creak => rhymes_with(line, creak))) == []
+}
+
+test "no reply is in the songbook twice" { expect Set.of(all_replies()).size == all_replies().size }
+
+test "every creak has a reply at every stage" {
+  stage = each(Stage.all)
+  expect floor_words().filter(creak => choices(creak, stage).is_empty()) == []
+}

@@ -1,10 +1,6 @@
-import ./messages
+import ./helpers { floor_words }
 
 fn all_replies() -> List<Text> { replies.values().flat_map(lines => lines) }
-
-fn floor_words() -> List<Text> {
-  Set.of(messages.deck.flat_map(message => message.words)).keys()
-}
 
 test "the spec's reply answers YOUR, and not SOCK" {
   reply = "and that's only a coat coming in through the door."

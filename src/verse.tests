@@ -1,4 +1,4 @@
-import ./messages
+import ./helpers { floor_words }
 
 test "the spec's couplet scans and rhymes" {
   expect scans("That's only the pipes, dear, they often say YOUR,")
@@ -41,7 +41,7 @@ test "the same sound twice isn't a rhyme" {
 }
 
 test "every word that the floor can say has a stress and a rhyme" {
-  for word in Set.of(messages.deck.flat_map(message => message.words)) {
+  for word in floor_words() {
     expect stress_marks(word) is not none and sounds.has(word.lower_ascii())
   }
 }

@@ -1,0 +1,17 @@
+# The words that excuses.txt names. Those under one heading are all stressed alike.
+
+# What the parent blames. One of these takes the blame for the whole night.
+them:
+  pipes
+  drains
+  owls
+  moths
+  geese
+  frogs
+  trees
+
+dear:
+  [dear|love|pet|lamb]
+
+darling:
+  [darling|sweetheart|pumpkin|poppet|dumpling|treasure|angel|button]

@@ -7,9 +7,5 @@ const replies: Sections = sections.load("replies.txt")
 
 // Returns the lines of this stage that rhyme with the creak.
 pub fn choices(creak: Str, stage: Stage) -> List<Text> {
-  sections.entries(replies, stage.name).filter(line => rhymes_with(line, creak))
-}
-
-fn rhymes_with(line: Str, creak: Str) -> Bool {
-  verse.last_word(line) is some(word) and verse.rhymes(creak, word)
+  sections.entries(replies, stage.name).filter(line => verse.ends_in_rhyme(line, creak))
 }

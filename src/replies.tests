@@ -13,7 +13,8 @@ test "every reply scans" {
 
 test "every reply rhymes with something that the floor can say" {
   creaks = floor_words()
-  expect all_replies().filter(line => not creaks.any(creak => rhymes_with(line, creak))) == []
+  expect all_replies().filter(line => not creaks.any(creak => verse.ends_in_rhyme(line, creak)))
+    == []
 }
 
 test "no reply is in the songbook twice" { expect Set.of(all_replies()).size == all_replies().size }

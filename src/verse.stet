@@ -84,4 +84,8 @@ pub fn rhymes(first: Str, second: Str) -> Bool {
   one.family == other.family and one.homophones != other.homophones
 }
 
+pub fn ends_in_rhyme(line: Str, word: Str) -> Bool {
+  last_word(line) is some(last) and rhymes(word, last)
+}
+
 pub proof fn no_word_rhymes_with_itself(word: Str) { claim not rhymes(word, word) }

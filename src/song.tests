@@ -1,0 +1,56 @@
+import ./helpers { floor_words }
+import ./messages
+
+// The composer never goes back on a choice. So each creak needs more replies than the creaks before
+// it could have used up, or some seed would leave the parent speechless.
+test "no run of choices uses up the replies, in any message" {
+  var on_hand = Map<(Text, Stage), List<Text>>()
+  for creak in floor_words() {
+    for stage in Stage.all { on_hand[(creak, stage)] = replies.choices(creak, stage) }
+  }
+
+  var short_of = Set<(Text, Stage)>()
+  for message in messages.deck {
+    var earlier = List<List<Text>>()
+    for step, creak in message.words {
+      need = (creak, stages.at_step(step, message.words.size))
+      lines = on_hand.get(need) else panic("{creak} isn't a floor word")
+      rivals = earlier.count(theirs => theirs.any(line => lines.has(line)))
+      if lines.size <= rivals { short_of.add(need) }
+      earlier.push(lines)
+    }
+  }
+
+  expect short_of.keys() == []
+}
+
+test "every creak has enough excuses for the longest hall" {
+  longest = messages.deck.map(message => message.words.size).max() else panic("no messages")
+  stage = each(Stage.all)
+  for creak in floor_words() {
+    expect excuses.choices(creak, stage, "pipes").count(excuse => not excuse.is_tailored())
+      >= longest
+  }
+}
+
+test "each couplet comes from its own stage of the hall" (seed: Int) {
+  var rng = random.new(seed)
+  creaks = messages.for_seed(seed).words
+  song = compose(creaks, edit rng)
+  scapegoat = excuses.scapegoats.first_where(name => song[0].excuse.contains(" {name}"))
+    else panic("the song opens with nothing to blame")
+
+  for step, couplet in song {
+    stage = stages.at_step(step, creaks.size)
+    expect replies.choices(creaks[step], stage).has(couplet.reply)
+    expect excuses.choices(creaks[step], stage, scapegoat)
+      .any(excuse => excuse.wordings.has(couplet.excuse))
+  }
+}
+
+test "a floor that repeats itself gets new lines each time" (seed: Int) {
+  var rng = random.new(seed)
+  song = compose(List.filled(12, "WE"), edit rng)
+  expect Set.of(song.map(couplet => couplet.excuse)).size == 12
+  expect Set.of(song.map(couplet => couplet.reply)).size == 12
+}

@@ -3,7 +3,7 @@
 # quarrel with the child.
 
 theft:
-  WE [HAVE|STILL HAVE|HID|LOVE] YOUR <belonging>.
+  WE [HAVE|STILL HAVE|HID|WILL KEEP] YOUR <belonging>.
   WE HAVE YOUR <belonging> AND [WE LOVE IT|IT IS CHEAP|WE HATE IT|WE WILL KEEP IT].
 
 ransom:

@@ -1,11 +1,41 @@
 // These tests run the real main on a simulated machine.
-import server/scenarios { run_command }
+import tasks
+import server/scenarios { CommandResult, run_command, start_command }
 
 fn with_tool(scene: fn()) { scenarios.run(main, autostart: false, scene) }
 
-test "prints the seed's message" (seed: Int) with scenarios {
+fn printed(pages: [Text]) -> Text { pages.map(page => "{page}\n").join("") }
+
+test "each Enter takes one step, and the last lays the child down" with scenarios {
+  pages = story.pages(7)
   with_tool(() => {
-    expect run_command("--seed {seed}").stdout.contains(messages.for_seed(seed).sentence())
+    process = start_command("--seed 7")
+    for shown in 1..pages.size {
+      _ = tasks.sleep(1m)
+      expect process.stdout() == printed(pages[..shown]) and process.exit_code() is none
+      process.type_text("\n")
+    }
+
+    expect process.wait_for_exit(1s) == 0
+    expect process.stdout() == printed(pages)
+  })
+}
+
+test "whatever is typed, and wherever it ends, the child reaches the crib" (
+  seed: Int,
+  lines: List<Text>,
+) with scenarios {
+  with_tool(() => {
+    expect run_command("--seed {seed}", input: lines.join("\n"))
+      == CommandResult { stdout: printed(story.pages(seed)) }
+  })
+}
+
+test "a night with no seed can be heard again by the number in its title" with scenarios {
+  with_tool(() => {
+    night = run_command("").stdout
+    seed = night.lines()[0].cut_text("No. ").1 else panic("the title has no number")
+    expect run_command("--seed {seed}").stdout == night
   })
 }
 

@@ -17,6 +17,8 @@ const random_seed_count = 1_000_000
 // failed, it prints the rest without waiting, so that the child is never left in the hall. Returns
 // the failure, if there was one.
 fn walk(pages: [Text]) -> io.Error? {
+  claim io.printed() == pages.flat_map(page => "{page}\n".bytes)
+
   var input = io.stdin(), is_waiting = true, failure: io.Error? = none
   for index, page in pages {
     if index > 0 and is_waiting {

@@ -11,14 +11,33 @@ const aftermaths: Sections = sections.load("aftermaths.txt")
 
 // Returns the opening page, a page for each step, and the page at the crib.
 pub fn pages(seed: Int) -> List<Text> {
+  // There's a page for each word of the message, in order, with a couplet for that word. The last
+  // page has the whole message.
+  spec said = messages.for_seed(seed)
+  claim result.size == said.words.size + 2
+  claim every step, word in said.words { shows_couplet_for(result[step + 1], word) }
+  claim result[result.size - 1].contains(said.sentence())
+
   message = messages.for_seed(seed)
   var rng = random.new(seed)
   lullaby = song.compose(message.words, edit rng)
   var narrator = Narrator { rng }
   var all: List<Text> = [narrator.opening_page(seed, lullaby.size)]
-  for step, couplet in lullaby { all.push(narrator.step_page(couplet, step, lullaby.size)) }
+  for step, couplet in lullaby {
+    invariant all.size == step + 1
+    invariant every done in 0..step { shows_couplet_for(all[done + 1], message.words[done]) }
+
+    all.push(narrator.step_page(couplet, step, lullaby.size))
+  }
+
   all.push(narrator.crib_page(message))
   all
+}
+
+spec fn shows_couplet_for(page: Str, word: Str) -> Bool {
+  any couplet: Couplet {
+    couplet.creak == word and page.contains(couplet.excuse) and page.contains(couplet.reply)
+  }
 }
 
 type Narrator { rng: Rng, used: Set<Text> = Set() }
@@ -35,6 +54,8 @@ fn Narrator.opening_page(edit self, seed: Int, step_count: Size) -> Text {
 }
 
 fn Narrator.step_page(edit self, couplet: Couplet, step: Size, step_count: Size) -> Text {
+  claim result.contains(couplet.excuse) and result.contains(couplet.reply)
+
   stage = stages.at_step(step, step_count).name
   sound = @rng.choice(sections.entries(narration, "creak")) else panic("the floor has no voice")
   """

@@ -25,6 +25,8 @@ pub fn pages(seed: Int) -> List<Text> {
   var all: List<Text> = [narrator.opening_page(seed, lullaby.size)]
   for step, couplet in lullaby {
     invariant all.size == step + 1
+
+    // The opening comes first, so a step's page is one further on.
     invariant every done in 0..step { shows_couplet_for(all[done + 1], message.words[done]) }
 
     all.push(narrator.step_page(couplet, step, lullaby.size))

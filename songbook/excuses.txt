@@ -44,6 +44,14 @@ strained:
   It's a story, my <darling>, about a glass SLIPPER,
   Oh, hickory dickory, mouse up the CLOCK,
   Oh, sing of the sandman, whose first name is OTHER,
+  The <them> have a form, and they're ticking off OTHER,
+  The <them> are in love, <dear>. Significant OTHER,
+  The <them> sign their letters sincerely, <dear>, YOUR,
+  The <them> have been shopping, and everything's NEW,
+  The <them> have been sunning, and came out all RED,
+  The <them> play the trumpet. They're feeling quite BLUE,
+  The <them> have gone bowling, and that was a SPARE,
+  The <them> do their laundry at night. There's a SOCK,
   It's how a French piglet says yes to you: WE,
   It's the haves and the have-nots, and that was a HAVE,
   The <them> have been learning their manners. See? PLEASE,
@@ -81,7 +89,11 @@ threadbare:
   Oh, come on. I mean, hush. I mean, [lullaby, <DUM>|lovely, <daDUM>],
 
   It's a puppet. Hello! I'm a whispering SOCK,
-  Once upon, <dear>, a time, blah blah blah, <dear>, glass SLIPPER,
+  If it isn't one thing, then it must be the OTHER,
+  Oh, hush, little hallway, and put in a SOCK,
+  It's a house that can talk, <dear>. Now isn't that NICE,
+  I am calm. I am rested. I'm doing my BEST,
+  And so blah, blah, a pumpkin, and blah, a glass SLIPPER,
   I am waiting, my <darling>, for one other SHOE,
   It's the <them>. They have hands now. They're wanting a GLOVE,
   There's no sound, there's no hallway, there isn't a SPOON,

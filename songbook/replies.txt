@@ -67,7 +67,7 @@ cozy:
 
   and the sheep are all snoozing on top of the hill.
   and the moon's put her elbows up onto the sill.
-  and the miller's asleep with his head on the mill.
+  and the miller has blown out the lamp at the mill.
 
   and your blanket is tucked right up under your chin.
   and the cookies are sleeping in rows in their tin.
@@ -137,6 +137,7 @@ cozy:
 
   and each lamb on the hill is asleep by its mother.
   and the owl has stopped hooting and tucked in his brother.
+  and the stars go to bed, dear, one after another.
 
   and the stars are all nodding their heads up above.
   and the night is as soft as the down on a dove.
@@ -171,6 +172,7 @@ strained:
 
   and that's only a towel on its way to the lav.
   and the man in the mirror is probably Gav.
+  and that tentacle's only come up through the lav.
 
   and the pictures look better hung that other way.
   and that's only the laundry, out running away.
@@ -293,6 +295,7 @@ strained:
 
   and that isn't a ghost, it's a sheet and its brother.
   and the dresser is only out seeing its mother.
+  and if that one won't do, I can think of another.
 
   and that wave from the shelf was just one friendly glove.
   and the sofa is only rehearsing its shove.
@@ -454,7 +457,8 @@ threadbare:
   and that's something the bank and myself will discuss.
 
   and I'm thirty-six, darling, and I want my mother.
-  and this house is all done, dear. We're buying another.
+  and I'm done with this house, dear. We're buying another.
+  and I'm fine. Never better. Oh, help me. Oh, brother.
 
   and I'm making this up as I go, little love.
   and I'm open to any advice from above.

@@ -170,7 +170,7 @@ strained:
   and the clocks are all stopping because it's so late.
   and it's good for a painting to slowly rotate.
 
-  and that's only a towel on its way to the lav.
+  and that's only a sponge on its way to the lav.
   and the man in the mirror is probably Gav.
   and that tentacle's only come up through the lav.
 

@@ -35,17 +35,17 @@ x:
   sang sat sav say says scale scent school sea seats see set shack shape she she'll she's shed sheep
   sheet shelf ship shirts shock shoe shop shore should shout shove shrug sides sigh sign sill since
   sing sit six skin sky slap sleep slid slow small smile smug snack snail snapped sneeze snore snug
-  so sock soft sold some song soon sore sort sound space spare spice spill spite spoon spot spout
-  squid stair stairs stand stare stars start state stay steep stiff still stock stop stopped store
-  stream street stuck stuff sue sun sun's sure swap sway swear sweep sweet tail take takes talk
-  talks tank tell ten tends tent test that that's their them's theme then there there's these they
-  they're they've thin thing things think this those though thought thread three throat through
-  thump tight time tin to told too top towel track trade trains treat tree trees trot trout true
-  truth tuck tucked tune turned twice twitch two uh up us used vast vent verse vest view voice vote
-  walks wall walls waltz want wants war warm was washed wave waves way we we'll we're we've wear
-  weep well went west what wheat wheels wheeze when where which white whiz who who's whole whose why
-  will win wind wind's wine wit with won won't wood word words wore work world would wren yacht year
-  yes you you'll you're young your youth zoo
+  so sock soft sold some song soon sore sort sound space spare spice spill spite sponge spoon spot
+  spout squid stair stairs stand stare stars start state stay steep stiff still stock stop stopped
+  store stream street stuck stuff sue sun sun's sure swap sway swear sweep sweet tail take takes
+  talk talks tank tell ten tends tent test that that's their them's theme then there there's these
+  they they're they've thin thing things think this those though thought thread three throat through
+  thump tight time tin to told too top track trade trains treat tree trees trot trout true truth
+  tuck tucked tune turned twice twitch two uh up us used vast vent verse vest view voice vote walks
+  wall walls waltz want wants war warm was washed wave waves way we we'll we're we've wear weep well
+  went west what wheat wheels wheeze when where which white whiz who who's whole whose why will win
+  wind wind's wine wit with won won't wood word words wore work world would wren yacht year yes you
+  you'll you're young your youth zoo
 /x:
   added also angel answer apples asking asthma attic attic's baby backward baker baseboard bedtime
   begging better blackbirds blanket blankets bobbing bookcase bottle bowling brother buckets

@@ -14,3 +14,12 @@
 5. Another seed gives another message, and the same seed gives the same lullaby.
 6. The excuses only get more threadbare, and no line is sung twice in one night.
 7. The child is always safe: nothing threatens the child, and every walk ends in the crib.
+
+## Other rules
+- A message has 5 to 12 words, so that's how many steps there are. One more Enter lays the child down.
+- A seed is any 64-bit whole number. When a message comes round again, it's sung with other choices.
+- The parent blames one thing, such as the pipes, for the whole night.
+- A creaked A is sung to rhyme with "day", and THE to rhyme with "huh".
+- If the input can't be read, the walk still finishes. Then the program says why, and exits with 1.
+- A wrong option exits with 2, before the walk starts.
+- Editing the songbook may change which lullaby a seed gives.

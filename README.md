@@ -51,4 +51,5 @@ on or off the beat, so the check catches a line that limps, but not every awkwar
 
 All the words are in songbook/, and each file there begins by saying how it's laid out. A new word in
 a verse goes in stresses.txt too, and in rhymes.txt if it ends a line. The tests name any line that
-doesn't scan, and any creak that's short of rhymes.
+doesn't scan, and any creak that's short of rhymes. They also name any new line that speaks of the
+child or of harm. If it's harmless, add it to test/harmless_lines.txt.

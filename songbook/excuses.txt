@@ -107,7 +107,7 @@ threadbare:
   Forget what I said about <them>. It was MICE,
   Oh, good. Oh, how lovely. It's talking AGAIN,
   I have no more excuses. That's it, <dear>. That's IT,
-  If the floor wants a word, <dear>, I think it's with YOU,
+  It's the <them>. And yes, floorboard, I'm looking at YOU,
   At the rate we are going, we'll get there in JUNE,
   That's the <them> taking pictures, my <darling>. Say CHEESE,
   I have dreamed of a faraway country called BED,

@@ -384,7 +384,7 @@ threadbare:
 
   and I know that these stories are wearing quite thin.
   and I'm fighting a floor, and the floor, dear, may win.
-  and the bottle I'm warming for later is gin.
+  and the drink that this grown-up has earned is a gin.
 
   and I'm shaking because I am feeling so chipper.
   and the ship is just fine, says your whimpering skipper.
@@ -463,6 +463,6 @@ threadbare:
   and I'm making this up as I go, little love.
   and I'm open to any advice from above.
 
-  and there's one of us, darling, who's going to cry.
+  and it's only the grown-up who's going to cry.
   and I beg you, my precious, to never ask why.
   and that stuff at the start, little lamb, was a lie.

@@ -14,8 +14,10 @@ x:
   chicks chill chin clear click clock clock's clocks close clouds clue coat coats come comes coo
   cools cop core coughed cow cow's cows crack crawl creep crook crumbs cry cups curled cuss damp
   dark dawn day days dear deep den dew did dish do dock does dog dolls don't done door doubt dove
-  doves down dozed draft drains drawer drawn dread dream dreamed dreams dressed drill drop dry duck
-  duh dull dunked e each ears eat elm end eye eyes face fair fast fat fed fee feet fern field fine
+  doves down dozed draft drains drawer drawn dread
+  dream dreamed dreams dressed drill drink drop dry duck
+  duh dull dunked e each earned ears eat elm end eye
+  eyes face fair fast fat fed fee feet fern field fine
   first fit fizz flat flea float flock floor floor's for form four france free french fridge friends
   frizz frogs from fun fuss game gate gav geese get ghost gin glass glove glow glue go goat goes
   gone good got grain grand gray great grin grout grow grown guest gus had hair half hall hall's
@@ -48,17 +50,19 @@ x:
   you'll you're young your youth zoo
 /x:
   added also angel answer apples asking asthma attic attic's baby backward baker baseboard bedtime
-  begging better blackbirds blanket blankets bobbing bookcase bottle bowling brother buckets
+  begging better blackbirds blanket blankets bobbing bookcase bowling brother buckets
   building bunnies bunny button buttoned buying carpet cavern ceiling ceiling's chances changing
   channel chatty chimney chipper clearing closet clover colors combing cookie cookies coping corner
   corner's country cousin covers crossword cuddled curtains cushion daisies darling didn't dilly
   dipper dishes doing doorknobs doorway dreaming dreamland dresser drinking drowsing ducklings
   dumpling earthquake echo elbows evening evenings fashion faucets feeling fighting fingers finish
   flicker flipper floorboard fluffy folding footsteps forecast foxes further garden gather gentle
-  glowworms grandma's growing gurgles hallway hallways hamlet hammocks hanging have-nots haven't
+  glowworms grandma's growing grown-up gurgles hallway
+  hallways hamlet hammocks hanging have-nots haven't
   having hiring hobbies holding hooting horses houses humming interest keyhole kindly kipper kisses
   kitchen kittens knocking lady lambkin landing latching later laundry lawyer leaflet learning legal
-  lesser letters lifting likely limping lions losing lovely lucky lumber lying making manage manners
+  lesser letters lifting likely limping lions looking
+  losing lovely lucky lumber lying making manage manners
   meadow meaning meeting middle miller milling mirror mittens moonlight morning mortgage mostly
   mother mountain mutter naughty needed neighbor nickname night-light nightcap nightgown nodding
   noises normal nothing notice ocean often onto open packing painting pantry parent party passing
@@ -71,7 +75,7 @@ x:
   spotted staircase standing starting stopping stories story stranger studied study sugar sunning
   sunrise sweetheart sweetly table talking teapot teddy thinking tickle ticklish timber tipping
   tiptoe treasure trumpet tucking tuesday tugboats tummy turning twinkle under waiting walrus
-  wanting wardrobe warming wasn't wearing weeping whimpered window's wishing woman writing yawning
+  wanting wardrobe wasn't wearing weeping whimpered window's wishing woman writing yawning
   zipper
 ?x:
   after always any bedding being calling certain coming concrete counting cozy crawling drifting

@@ -1,0 +1,130 @@
+// The child is always safe. No test can tell what a line means, so these go by its words. A line
+// that speaks of the child, or of harm, has to be in harmless_lines.txt, where someone has read it.
+// A line that speaks of both is refused, whoever has read it.
+import ./sections
+import ./story
+
+// In the verse, "you" is the child. In the prose, it's the parent.
+type Voice = verse | prose
+
+const harmless_file: [u8] = embed "../test/harmless_lines.txt"
+const harmless_lines: List<Text> = sections.parse(harmless_file).values().flat_map(lines => lines)
+
+fn set_of(list: Str) -> Set<Text> { Set.of(list.words().map(word => "{word}")) }
+
+const child_words = set_of("""
+  child children baby babies kid kids toddler toddlers infant tot boy girl son daughter
+  crib cot cradle mattress blanket bottle diaper pacifier thumb
+  """)
+
+const sung_child_words = set_of("you your yours yourself us")
+
+// The narrator mostly knows the child as "a warm head" or "one small ear".
+const told_child_words = set_of("""
+  small little tiny head ear eyelid eyebrow fist mouth he she him her his
+  """)
+
+// These speak of the child, unless they only address it, as in "hush, my darling, hush".
+const endearments = set_of("""
+  dear love pet lamb lambkin darling sweetheart pumpkin poppet dumpling treasure angel button
+  precious
+  """)
+
+const harm_words = set_of("""
+  eat eats eating eaten ate bite bites biting chew chews swallow swallows devour devours gobble
+  hungry snack teeth claws grab grabs snatch snatches steal steals stolen kidnap drag drags
+  hurt hurts harm harms hit hits slap shake shaking crush cut cuts stab bleed blood bones
+  kill kills die dies dead death dying alive grave bury buried
+  drop drops dropped fall falls falling fell choke chokes smother drown drowns burn burns fire
+  knife gun drill nails poison pills gin wine rum brandy whiskey beer sav
+  cry cries scream screams afraid scared danger monster
+  """)
+
+fn words_in(line: Str) -> List<Text> {
+  line.lower_ascii()
+    .split_in(ascii_set_where(byte => not byte.is_letter()))
+    .filter_map(word => if word.is_empty() { none } else { "{word}" })
+}
+
+fn speaks_of_child(line: Str, voice: Voice) -> Bool {
+  words = Set.of(words_in(line))
+  words.has_any(child_words) or match voice {
+    :verse => words.has_any(sung_child_words) or line.split_in(clause_ends).any(is_about_a_darling)
+    :prose => words.has_any(told_child_words)
+  }
+}
+
+const clause_ends = ascii_set(",.:;!?")
+
+fn is_about_a_darling(clause: Str) -> Bool {
+  words = words_in(clause).filter(word => word != "my" and word != "little")
+  words.size > 1 and words.any(word => endearments.has(word))
+}
+
+fn speaks_of_harm(line: Str) -> Bool { words_in(line).any(word => harm_words.has(word)) }
+
+fn needs_reading(line: Str, voice: Voice) -> Bool {
+  speaks_of_child(line, voice) or speaks_of_harm(line)
+}
+
+fn is_a_threat(line: Str, voice: Voice) -> Bool {
+  speaks_of_child(line, voice) and speaks_of_harm(line)
+}
+
+fn lines_of(file_name: Str) -> List<Text> {
+  sections.load(file_name).values().flat_map(lines => lines)
+}
+
+fn all_lines(voice: Voice) -> List<Text> {
+  match voice {
+    :verse => lines_of("excuses.txt") + lines_of("replies.txt") + lines_of("fillers.txt")
+    :prose => lines_of("narration.txt") + lines_of("aftermaths.txt") + fixed_prose()
+  }
+}
+
+// The narrator's words that are in story.stet, and not in the songbook.
+fn fixed_prose() -> List<Text> {
+  from_songbook = lines_of("narration.txt") + lines_of("aftermaths.txt")
+  var fixed = Set<Text>()
+  for line in story.pages(0).join("\n").lines() {
+    is_sung_or_said = line.starts_with(" ")
+    if is_sung_or_said or from_songbook.any(known => line.starts_with(known)) { continue }
+
+    // The drawing of the hall and the numbers change from night to night.
+    fixed.add(line.split_in(ascii_set("|_@0123456789")).join(" ").words().list().join(" "))
+  }
+
+  fixed.keys()
+}
+
+test "threats are recognized" {
+  expect is_a_threat("and the floor will eat you, dear, as soon as you sleep.", :verse)
+  expect is_a_threat("and the bottle I'm warming for later is gin.", :verse)
+  expect is_a_threat("and the floor wants to swallow my darling tonight.", :verse)
+  expect is_a_threat("You very nearly drop the child.", :prose)
+  expect is_a_threat("Something bites one small ear.", :prose)
+}
+
+test "a veiled threat needs reading, and an endearment doesn't" {
+  expect needs_reading("and the thing in the crawl space is coming for you.", :verse)
+  expect needs_reading("and the floor has its eye on my sweet little lamb.", :verse)
+  expect needs_reading("If the floor wants a word, dear, I think it's with YOU,", :verse)
+  expect needs_reading("The crib is empty.", :prose)
+  expect not needs_reading("and a carpet, my love, is expected to creep.", :verse)
+}
+
+test "no line speaks of both the child and harm" {
+  voice = each(Voice.all)
+  expect all_lines(voice).filter(line => is_a_threat(line, voice)) == []
+}
+
+test "every line about the child or about harm has been read, and is in harmless_lines.txt" {
+  voice = each(Voice.all)
+  unread = all_lines(voice).filter(line => not harmless_lines.has(line))
+  expect unread.filter(line => needs_reading(line, voice)) == []
+}
+
+test "harmless_lines.txt has only lines that are in use and need reading" {
+  needed = Voice.all.flat_map(voice => all_lines(voice).filter(line => needs_reading(line, voice)))
+  expect harmless_lines.filter(line => not needed.has(line)) == []
+}

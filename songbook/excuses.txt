@@ -18,11 +18,11 @@ cozy:
   It's that time of the year when the <them> [all go <DUM>|go <daDUM>],
   What a nice, drowsy sound, when the <them> [murmur <DUM>|hum <daDUM>],
   The <them> blow you kisses that [come out as <DUM>|sound like <daDUM>],
-  It's the <them> counting sheep, and they've [got up to <DUM>|got to <daDUM>],
+  It's the <them> counting sheep, and the [sheep all say <DUM>|sheep say <daDUM>],
 
 strained:
   The <them> went to night school, and [there they learned <DUM>|studied <daDUM>],
-  It's still just the <them>, <dear>, they've [moved on to <DUM>|added <daDUM>],
+  It's still just the <them>, <dear>, they've [learned to say <DUM>|added <daDUM>],
   The <them> have some friends, and the [friends just said <DUM>|friends said <daDUM>],
   The <them> are from France, where "sweet dreams" [is just <DUM>|is <daDUM>],
   The <them> have a crossword, and [nine down is <DUM>|needed <daDUM>],

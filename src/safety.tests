@@ -1,8 +1,12 @@
 // The child is always safe. No test can tell what a line means, so these go by its words. A line
 // that speaks of the child, or of harm, has to be in harmless_lines.txt, where someone has read it.
 // A line that speaks of both is refused, whoever has read it.
+import ./excuses
+import ./messages
 import ./sections
+import ./stages { Stage }
 import ./story
+import ./verse
 
 // In the verse, "you" is the child. In the prose, it's the parent.
 type Voice = verse | prose
@@ -127,4 +131,48 @@ test "every line about the child or about harm has been read, and is in harmless
 test "harmless_lines.txt has only lines that are in use and need reading" {
   needed = Voice.all.flat_map(voice => all_lines(voice).filter(line => needs_reading(line, voice)))
   expect harmless_lines.filter(line => not needed.has(line)) == []
+}
+
+// An excuse that suits any creak is read without one, but it may be sung with YOU. So it has to
+// quote the creak, as in "the pipes often say YOU", and not use it, as in "they've moved on to
+// YOU".
+const quoting_lead_ins: List<Text> = [
+  "say", "says", "said", "sing", "sang", "whisper", "murmur", "sighing out", "go", "went",
+  "learned", "dreamed", "come out as", "the word", "word for it's", "is just", "name is",
+  "password is", "line is", "down is", "Tomorrow is", "set it to", "soft little", "dear little",
+  "last, sleepy", "Lesser Brown", "least of all", "Who cares?", "something, and", "la la", "E,",
+  "lullaby,",
+]
+
+test "an excuse that suits any creak only quotes it" {
+  stage = each(Stage.all)
+  lines = excuses.choices("YOU", stage, "pipes")
+    .filter(excuse => not excuse.is_tailored())
+    .flat_map(excuse => excuse.wordings)
+  expect not lines.is_empty()
+  expect lines.filter(line => not quoting_lead_ins.any(lead => line.ends_with("{lead} YOU,"))) == []
+}
+
+// The floor is talking to the parent, but the child hears it and repeats it.
+fn is_petty(words: [Text]) -> Bool {
+  for index, word in words {
+    if speaks_of_child(word, :prose) { return false }
+    if word == "YOU" and index > 0 and not may_come_before_you.has(words[index - 1]) {
+      return false
+    }
+  }
+
+  true
+}
+
+// After most of these, YOU is a subject. The house does nothing to anyone, except not love them.
+const may_come_before_you = set_of("WHEN DO DID KNOW SAID QUITE LOVE")
+
+test "a house that's after someone isn't petty" {
+  sentence = each("WE WILL EAT YOU TONIGHT", "WE WILL BE BACK FOR YOU", "WE HAVE YOUR OTHER BABY")
+  expect not is_petty(verse.words(sentence))
+}
+
+test "the floor never speaks of the child, and is after nobody" {
+  expect messages.deck.filter(message => not is_petty(message.words)) == []
 }

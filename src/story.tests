@@ -46,9 +46,3 @@ test "the narrator has enough lines for each stage of every hall" {
     }
   }
 }
-
-test "the floor never speaks of the child" {
-  for message in messages.deck {
-    expect not message.words.any(word => ["CHILD", "BABY", "KID", "CRIB", "HIM", "HER"].has(word))
-  }
-}

@@ -1,3 +1,5 @@
+import ./patterns
+import ./stages { Stage }
 import ./verse
 
 // Reads the pages as a player would, and checks every rule that shows on them.
@@ -21,6 +23,61 @@ fn expect_a_good_night(seed: Int) {
   expect verse.words(ending[4]) == creaks
   expect ending[4].trim() == messages.for_seed(seed).sentence()
   expect ending[6].contains("sleeps soundly")
+
+  expect_the_parent_to_wear_down(night[1..night.size - 1])
+  expect_the_hall_to_follow_the_steps(night[..night.size - 1])
+  expect sections.entries(aftermaths, grievance_of(ending[4].trim())).has(ending[7])
+  expect ending.size == 8
+}
+
+const reply_book: Sections = sections.load("replies.txt")
+
+// This goes by the lines that are printed, and doesn't ask `stages.at_step`.
+fn expect_the_parent_to_wear_down(step_pages: [Text]) {
+  var heard = List<Stage>()
+  for page in step_pages {
+    ["", footstep, _, voice, "", _, reply, "", _] = page.lines() else panic("an odd page: {page}")
+    stage = Stage.all.first_where(one => sections.entries(reply_book, one.name).has(reply.trim()))
+      else panic("not a reply: {reply}")
+    expect sections.entries(narration, "{stage.name} step").has(footstep)
+    expect sections.entries(narration, "{stage.name} voice").has(voice)
+    heard.push(stage)
+  }
+
+  heard.dedup()
+  expect heard == [:cozy, :strained, :threadbare]
+}
+
+// Takes every page that ends in a prompt.
+fn expect_the_hall_to_follow_the_steps(prompting_pages: [Text]) {
+  for steps_taken, page in prompting_pages {
+    last_line = page.lines().last() else panic("an empty page")
+    (boards, some(prompt)) = last_line.cut_text(" crib    ") else panic("no crib: {last_line}")
+    (behind, some(ahead)) = boards.cut('@') else panic("no parent: {boards}")
+    steps_left = prompting_pages.size - 1 - steps_taken
+    expect behind.count("_") == steps_taken and ahead.count("_") == steps_left
+    expect prompt
+      == if steps_left == 0 { "[Enter: lay the child down]" } else { "[Enter: take a step]" }
+  }
+}
+
+// Each sentence and its heading, straight from the songbook and not from `Message.grievance`.
+const grievance_by_sentence: Map<Text, Text> = read_grievances()
+
+fn read_grievances() -> Map<Text, Text> {
+  things = sections.load("things.txt")
+  var grievances = Map<Text, Text>()
+  for grievance, forms in sections.load("messages.txt") {
+    for sentence in forms.flat_map(form => patterns.expand(form, things)) {
+      grievances[sentence] = grievance
+    }
+  }
+
+  grievances
+}
+
+fn grievance_of(sentence: Str) -> Text {
+  grievance_by_sentence.get(sentence) else panic("not in messages.txt: {sentence}")
 }
 
 test "every message makes a good night" {
@@ -45,4 +102,9 @@ test "the narrator has enough lines for each stage of every hall" {
       expect sections.entries(narration, "{stage.name} voice").size >= needed
     }
   }
+}
+
+test "no line of prose is in the songbook twice, so the narrator can't run out early" {
+  lines = (narration.values() + aftermaths.values()).flat_map(entries => entries)
+  expect Set.of(lines).size == lines.size
 }

@@ -3,7 +3,9 @@ import random
 import ./patterns
 import ./sections { Sections }
 
-pub data Message { grievance: Text, words: List<Text>, end_mark: Text }
+pub data Message { grievance: Text, words: List<Text>, end_mark: EndMark }
+
+pub type EndMark = Text where it == "." or it == "?", "a message ends in . or ?"
 
 const forms: Sections = sections.load("messages.txt")
 const things: Sections = sections.load("things.txt")
@@ -41,4 +43,9 @@ pub proof fn near_seeds_differ(first: Int, second: Int, deck_size: Int) {
   claim place_in_deck(first, deck_size) != place_in_deck(second, deck_size)
 }
 
-pub fn Message.sentence(self) -> Text { @words.join(" ") + @end_mark }
+pub fn Message.sentence(self) -> Text {
+  // The child says the floor's words, in order, with nothing but an end mark besides.
+  claim result == @words.join(" ") + "." or result == @words.join(" ") + "?"
+
+  @words.join(" ") + @end_mark
+}

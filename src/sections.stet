@@ -38,6 +38,9 @@ pub fn entries(sections: Sections, heading: Str) -> [Text] {
   sections.get(heading) else panic("the songbook has no heading {heading}")
 }
 
+// The same for claims, with no entries under a heading that's missing.
+pub spec fn listed(sections: Sections, heading: [u8]) -> [Text] { sections.get(heading) else [] }
+
 test "entries are gathered under their headings, without comments or blank lines" {
   sections = parse("# Beasts\nowls:\n  barn\n\n  # Rare\n  snowy owl\nmice:\n  field\n")
   expect sections.keys() == ["owls", "mice"]

@@ -11,12 +11,16 @@ const aftermaths: Sections = sections.load("aftermaths.txt")
 
 // Returns the opening page, a page for each step, and the page at the crib.
 pub fn pages(seed: Int) -> List<Text> {
-  // There's a page for each word of the message, in order, with a couplet for that word. The last
-  // page has the whole message.
+  // There's a page for each word of the message, in order. The floor creaks that word, and the
+  // couplet is for that word. At the crib, the child says those words and no others.
   spec said = messages.for_seed(seed)
   claim result.size == said.words.size + 2
-  claim every step, word in said.words { shows_couplet_for(result[step + 1], word) }
-  claim result[result.size - 1].contains(said.sentence())
+  claim is_opening_page(result[0], seed, said.words.size)
+  claim every step, word in said.words {
+    is_page_for(result[step + 1], word, step, said.words.size)
+  }
+
+  claim is_crib_page(result[result.size - 1], said.sentence(), said.grievance)
 
   message = messages.for_seed(seed)
   var rng = random.new(seed)
@@ -25,9 +29,12 @@ pub fn pages(seed: Int) -> List<Text> {
   var all: List<Text> = [narrator.opening_page(seed, lullaby.size)]
   for step, couplet in lullaby {
     invariant all.size == step + 1
+    invariant is_opening_page(all[0], seed, lullaby.size)
 
     // The opening comes first, so a step's page is one further on.
-    invariant every done in 0..step { shows_couplet_for(all[done + 1], message.words[done]) }
+    invariant every done in 0..step {
+      is_page_for(all[done + 1], message.words[done], done, lullaby.size)
+    }
 
     all.push(narrator.step_page(couplet, step, lullaby.size))
   }
@@ -36,15 +43,11 @@ pub fn pages(seed: Int) -> List<Text> {
   all
 }
 
-spec fn shows_couplet_for(page: Str, word: Str) -> Bool {
-  any couplet: Couplet {
-    couplet.creak == word and page.contains(couplet.excuse) and page.contains(couplet.reply)
-  }
-}
-
 type Narrator { rng: Rng, used: Set<Text> = Set() }
 
 fn Narrator.opening_page(edit self, seed: Int, step_count: Size) -> Text {
+  claim is_opening_page(result, seed, step_count)
+
   """
     LULLABY WITH FLOORBOARDS, No. {seed}
 
@@ -56,7 +59,7 @@ fn Narrator.opening_page(edit self, seed: Int, step_count: Size) -> Text {
 }
 
 fn Narrator.step_page(edit self, couplet: Couplet, step: Size, step_count: Size) -> Text {
-  claim result.contains(couplet.excuse) and result.contains(couplet.reply)
+  claim is_step_page(result, couplet, step, step_count)
 
   stage = stages.at_step(step, step_count).name
   sound = @rng.choice(sections.entries(narration, "creak")) else panic("the floor has no voice")
@@ -74,6 +77,8 @@ fn Narrator.step_page(edit self, couplet: Couplet, step: Size, step_count: Size)
 }
 
 fn Narrator.crib_page(edit self, message: Message) -> Text {
+  claim is_crib_page(result, message.sentence(), message.grievance)
+
   """
 
     You lower the child onto the mattress, and slide your arm out an inch at a time.
@@ -87,6 +92,8 @@ fn Narrator.crib_page(edit self, message: Message) -> Text {
 }
 
 fn Narrator.fresh_line(edit self, file: Sections, heading: Str) -> Text {
+  claim sections.listed(file, heading).has(result)
+
   fresh = sections.entries(file, heading).filter(line => not @used.has(line))
   line = @rng.choice(fresh) else panic("the narrator has run out of {heading}")
   @used.add(line)
@@ -96,6 +103,7 @@ fn Narrator.fresh_line(edit self, file: Sections, heading: Str) -> Text {
 // Draws the boards, with the parent on the one last stepped on, and says what Enter will do.
 fn hallway(steps_taken: Size, step_count: Size) -> Text {
   require steps_taken <= step_count
+  claim result == hall_after(steps_taken, step_count)
 
   action = if steps_taken < step_count { "take a step" } else { "lay the child down" }
   "{"|_".repeat(steps_taken)}|@{"|_".repeat(step_count - steps_taken)}| crib    [Enter: {action}]"
@@ -103,3 +111,55 @@ fn hallway(steps_taken: Size, step_count: Size) -> Text {
 
 expect hallway(0, 3) == "|@|_|_|_| crib    [Enter: take a step]"
 expect hallway(3, 3) == "|_|_|_|@| crib    [Enter: lay the child down]"
+
+spec fn is_page_for(page: Str, word: Str, step: Size, step_count: Size) -> Bool {
+  any couplet: Couplet {
+    couplet.creak == word and is_step_page(page, couplet, step, step_count)
+  }
+}
+
+// These give each page in full, so that there's no room on it for anything else. They leave open
+// only which line is drawn from under a heading.
+spec fn is_opening_page(page: Str, seed: Int, step_count: Size) -> Bool {
+  any opening in sections.listed(narration, "opening") {
+    page
+      == "LULLABY WITH FLOORBOARDS, No. {seed}\n\n"
+        + "{opening}\n"
+        + "It is {step_count} steps to the crib, and the floor has something to say.\n\n"
+        + hall_after(0, step_count)
+  }
+}
+
+spec fn is_step_page(page: Str, couplet: Couplet, step: Size, step_count: Size) -> Bool {
+  if step >= step_count { return false }
+  stage = stages.at_step(step, step_count).name
+  any footstep in sections.listed(narration, "{stage} step") {
+    any sound in sections.listed(narration, "creak") {
+      any voice in sections.listed(narration, "{stage} voice") {
+        page
+          == "\n{footstep}\n{sound}: {couplet.creak}\n{voice}\n\n"
+            + "    {couplet.excuse}\n    {couplet.reply}\n\n"
+            + hall_after(step + 1, step_count)
+      }
+    }
+  }
+}
+
+spec fn is_crib_page(page: Str, sentence: Str, grievance: Str) -> Bool {
+  any aftermath in sections.listed(aftermaths, grievance) {
+    page == "{before_the_message}{sentence}\n\nThe child sighs, and sleeps soundly on.\n{aftermath}"
+  }
+}
+
+// The prover doesn't join long literals, so this has to be in one piece, as it is in `crib_page`.
+const before_the_message = """
+
+  You lower the child onto the mattress, and slide your arm out an inch at a time.
+  Eyes shut, warm and perfectly safe, the child says:\n\n\x20\x20\x20\x20
+  """
+
+spec fn hall_after(steps_taken: Int, step_count: Int) -> [u8] {
+  steps_left = step_count - steps_taken
+  boards = "|_".repeat(steps_taken) + "|@" + "|_".repeat(steps_left) + "| crib    "
+  boards + if steps_left == 0 { "[Enter: lay the child down]" } else { "[Enter: take a step]" }
+}

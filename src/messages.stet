@@ -10,25 +10,38 @@ pub type EndMark = Text where it == "." or it == "?", "a message ends in . or ?"
 const forms: Sections = sections.load("messages.txt")
 const things: Sections = sections.load("things.txt")
 
-// Every message, once each. They're shuffled so that neighboring seeds don't sound alike.
-pub const deck: List<Message> = shuffled_messages()
+// All of a message but its words.
+data Gist { grievance: Text, end_mark: EndMark }
 
-fn shuffled_messages() -> List<Message> {
-  var all = List<Message>()
+// Every message, shuffled so that neighboring seeds don't sound alike. The words are the key, which
+// is how a proof knows that no two messages have the same ones.
+const deck: Map<List<Text>, Gist> = shuffled_messages()
+
+fn shuffled_messages() -> Map<List<Text>, Gist> {
+  var cards = List<(List<Text>, Gist)>()
   for grievance, sentences in forms {
     for sentence in sentences.flat_map(form => patterns.expand(form, things)) {
       end = sentence.size - 1
       words: List<Text> = sentence[..end].words().map(word => "{word}")
-      all.push(Message { grievance, words, end_mark: sentence[end..] })
+      cards.push((words, Gist { grievance, end_mark: sentence[end..] }))
     }
   }
 
   var rng = random.new(0)
-  rng.shuffle(edit all)
-  all
+  rng.shuffle(edit cards)
+  shuffled = Map.of_pairs(cards)
+  if shuffled.size != cards.size { panic("messages.txt gives the same words twice") }
+  shuffled
 }
 
-pub fn for_seed(seed: Int) -> Message { deck[place_in_deck(seed, deck.size)] }
+pub fn all() -> List<Message> { List.filled_by(deck.size, place => message_at(place)) }
+
+pub fn for_seed(seed: Int) -> Message { message_at(place_in_deck(seed, deck.size)) }
+
+fn message_at(place: Size) -> Message {
+  gist = deck.value_at(place)
+  Message { grievance: gist.grievance, words: deck.key_at(place), end_mark: gist.end_mark }
+}
 
 fn place_in_deck(seed: Int, deck_size: Int) -> Int {
   require deck_size > 0
@@ -37,11 +50,14 @@ fn place_in_deck(seed: Int, deck_size: Int) -> Int {
   seed.floor_mod(deck_size)
 }
 
-// Two seeds get different places, unless they're at least a whole deck apart.
-pub proof fn near_seeds_differ(first: Int, second: Int, deck_size: Int) {
-  require first < second < first + deck_size
-  claim place_in_deck(first, deck_size) != place_in_deck(second, deck_size)
+// Two seeds get different words, unless they're at least a whole deck apart.
+pub proof fn near_seeds_differ(first: Int, second: Int) {
+  require first < second < first + deck.size
+  claim for_seed(first).words != for_seed(second).words
 }
+
+// Without this, a deck of one message would satisfy the claim above.
+pub proof fn the_deck_is_large() { claim deck.size >= 2_000 }
 
 pub fn Message.sentence(self) -> Text {
   // The child says the floor's words, in order, with nothing but an end mark besides.

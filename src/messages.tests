@@ -130,11 +130,11 @@ test "the grammar refuses what isn't English" {
 
 test "every message is a grammatical sentence" {
   set_time_limit(120s)
-  expect deck.map(message => message.sentence()).filter(text => not is_grammatical(text)) == []
+  expect all().map(message => message.sentence()).filter(text => not is_grammatical(text)) == []
 }
 
 test "the house can say the spec's example" {
-  expect deck.any(message => message.sentence() == "WE HAVE YOUR OTHER SOCK.")
+  expect all().any(message => message.sentence() == "WE HAVE YOUR OTHER SOCK.")
 }
 
 test "any 2,000 seeds in a row give 2,000 different messages" {
@@ -145,9 +145,9 @@ test "any 2,000 seeds in a row give 2,000 different messages" {
 }
 
 test "no message is in the deck twice" {
-  expect Set.of(deck.map(message => message.words)).size == deck.size
+  expect Set.of(all().map(message => message.words)).size == all().size
 }
 
 test "the hallway is long, but it ends" {
-  expect deck.all(message => 5 <= message.words.size <= 12)
+  expect all().all(message => 5 <= message.words.size <= 12)
 }

@@ -174,5 +174,5 @@ test "a house that's after someone isn't petty" {
 }
 
 test "the floor never speaks of the child, and is after nobody" {
-  expect messages.deck.filter(message => not is_petty(message.words)) == []
+  expect messages.all().filter(message => not is_petty(message.words)) == []
 }

@@ -82,7 +82,7 @@ fn grievance_of(sentence: Str) -> Text {
 
 test "every message makes a good night" {
   set_time_limit(120s)
-  for seed in 0..messages.deck.size { expect_a_good_night(seed) }
+  for seed in 0..messages.all().size { expect_a_good_night(seed) }
 }
 
 test "any seed makes a good night" (seed: Int) { expect_a_good_night(seed) }
@@ -90,11 +90,11 @@ test "any seed makes a good night" (seed: Int) { expect_a_good_night(seed) }
 test "the same seed tells the same night" (seed: Int) { expect pages(seed) == pages(seed) }
 
 test "a message that comes round again is sung differently" {
-  expect pages(3)[1..] != pages(3 + messages.deck.size)[1..]
+  expect pages(3)[1..] != pages(3 + messages.all().size)[1..]
 }
 
 test "the narrator has enough lines for each stage of every hall" {
-  for step_count in Set.of(messages.deck.map(message => message.words.size)) {
+  for step_count in Set.of(messages.all().map(message => message.words.size)) {
     hall = List.filled_by(step_count, step => stages.at_step(step, step_count))
     for stage in hall {
       needed = hall.count(other => other == stage)

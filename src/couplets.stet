@@ -9,7 +9,9 @@ pub type Couplet { pub readonly creak: Text, pub readonly excuse: Text, pub read
 
 // Returns none if the lines don't make a couplet for this creak.
 pub fn Couplet.of(creak: Str, excuse: Str, reply: Str) -> Couplet? {
-  claim if result is some(couplet) { couplet.creak == creak }
+  claim if result is some(couplet) {
+    couplet.creak == creak and couplet.excuse == excuse and couplet.reply == reply
+  }
 
   if verse.last_word(excuse) != creak or not verse.ends_in_rhyme(reply, creak) { return none }
   if not verse.scans(excuse) or not verse.scans(reply) { return none }

@@ -19,11 +19,22 @@ pub fn Excuse.is_tailored(self) -> Bool { not @pattern.contains("DUM>") }
 
 // Returns the excuses of this stage that can end on the creak.
 pub fn choices(creak: Str, stage: Stage, scapegoat: Str) -> List<Excuse> {
+  claim every excuse in result {
+    every line in excuse.wordings { is_of_stage(line, creak, stage, scapegoat) }
+  }
+
   phrases = phrases_for(creak, scapegoat)
   sections.entries(excuses, stage.name).filter_map(pattern => {
     wordings = patterns.expand(pattern, phrases).filter(line => verse.last_word(line) == creak)
     if wordings.is_empty() { none } else { Excuse { pattern, wordings } }
   })
+}
+
+// Whether the line is a wording of one of the patterns under the stage's heading.
+pub spec fn is_of_stage(line: Str, creak: Str, stage: Stage, scapegoat: Str) -> Bool {
+  any pattern in sections.listed(excuses, stage.name) {
+    patterns.expand(pattern, phrases_for(creak, scapegoat)).has(line)
+  }
 }
 
 fn phrases_for(creak: Str, scapegoat: Str) -> Sections {

@@ -12,12 +12,23 @@ const tailored_chance = 0.7
 type Parent { scapegoat: Text, used: Set<Text> = Set() }
 
 pub fn compose(creaks: [Text], edit rng: Rng) -> List<Couplet> {
-  claim result.size == creaks.size
-  claim every step, couplet in result { couplet.creak == creaks[step] }
+  claim is_lullaby_for(result, creaks)
 
   scapegoat = rng.choice(excuses.scapegoats) else panic("there's nothing to blame")
+  spec blamed = scapegoat
   var parent = Parent { scapegoat }, song = List<Couplet>()
   for step, creak in creaks {
+    invariant song.size == step and parent.scapegoat == blamed
+    invariant every done, couplet in song {
+      couplet.creak == creaks[done] and suits_step(couplet, done, creaks.size, blamed)
+    }
+
+    invariant every couplet in song {
+      parent.used.has(couplet.excuse) and parent.used.has(couplet.reply)
+    }
+
+    invariant repeats_no_line(song)
+
     stage = stages.at_step(step, creaks.size)
     excuse = parent.next_excuse(creak, stage, edit rng)
     reply = parent.next_reply(creak, stage, edit rng)
@@ -27,18 +38,60 @@ pub fn compose(creaks: [Text], edit rng: Rng) -> List<Couplet> {
   song
 }
 
+// A couplet for each creak, in order and from the right stage, with one scapegoat and no repeats.
+pub spec fn is_lullaby_for(song: [Couplet], creaks: [Text]) -> Bool {
+  song.size == creaks.size
+    and (every step, couplet in song { couplet.creak == creaks[step] })
+    and repeats_no_line(song)
+    and any scapegoat in excuses.scapegoats {
+      every step, couplet in song { suits_step(couplet, step, song.size, scapegoat) }
+    }
+}
+
+spec fn repeats_no_line(song: [Couplet]) -> Bool {
+  every step, one in song {
+    every other_step, other in song {
+      one.excuse != other.reply
+        and (step == other_step or (one.excuse != other.excuse and one.reply != other.reply))
+    }
+  }
+}
+
+// Whether both lines come from the stage of the hall that this step is in.
+spec fn suits_step(couplet: Couplet, step: Size, step_count: Size, scapegoat: Str) -> Bool {
+  if step >= step_count { return false }
+  stage = stages.at_step(step, step_count)
+  excuses.is_of_stage(couplet.excuse, couplet.creak, stage, scapegoat)
+    and replies.is_of_stage(couplet.reply, stage)
+}
+
+// Two patterns could share a wording, so the line is remembered as well as its pattern.
 fn Parent.next_excuse(edit self, creak: Str, stage: Stage, edit rng: Rng) -> Text {
-  fresh = excuses.choices(creak, stage, @scapegoat).filter(excuse => not @used.has(excuse.pattern))
+  claim excuses.is_of_stage(result, creak, stage, @scapegoat) and @scapegoat == old @scapegoat
+  claim is_newly_used(result, old @used, @used)
+
+  fresh = excuses.choices(creak, stage, @scapegoat).filter(
+    excuse => not @used.has(excuse.pattern) and not excuse.wordings.any(line => @used.has(line))
+  )
   wants_tailored = fresh.any(excuse => excuse.is_tailored()) and rng.chance(tailored_chance)
   chosen = rng.choice(fresh.filter(excuse => excuse.is_tailored() == wants_tailored))
     else panic("out of excuses for {creak}")
+  line = rng.choice(chosen.wordings) else panic("an excuse has no wording")
   @used.add(chosen.pattern)
-  rng.choice(chosen.wordings) else panic("an excuse has no wording")
+  @used.add(line)
+  line
 }
 
 fn Parent.next_reply(edit self, creak: Str, stage: Stage, edit rng: Rng) -> Text {
+  claim replies.is_of_stage(result, stage) and @scapegoat == old @scapegoat
+  claim is_newly_used(result, old @used, @used)
+
   fresh = replies.choices(creak, stage).filter(line => not @used.has(line))
   chosen = rng.choice(fresh) else panic("out of rhymes for {creak}")
   @used.add(chosen)
   chosen
+}
+
+spec fn is_newly_used(line: Str, before: Set<Text>, after: Set<Text>) -> Bool {
+  not before.has(line) and after.has(line) and every earlier in before { after.has(earlier) }
 }

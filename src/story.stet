@@ -12,12 +12,14 @@ const aftermaths: Sections = sections.load("aftermaths.txt")
 // Returns the opening page, a page for each step, and the page at the crib.
 pub fn pages(seed: Int) -> List<Text> {
   // There's a page for each word of the message, in order. The floor creaks that word, and the
-  // couplet is for that word. At the crib, the child says those words and no others.
+  // parent sings the lullaby's couplet for it. At the crib, the child says those words and no
+  // others.
   spec said = messages.for_seed(seed)
   claim result.size == said.words.size + 2
   claim is_opening_page(result[0], seed, said.words.size)
-  claim every step, word in said.words {
-    is_page_for(result[step + 1], word, step, said.words.size)
+  claim any sung: List<Couplet> {
+    song.is_lullaby_for(sung, said.words)
+      and every step, couplet in sung { is_step_page(result[step + 1], couplet, step, sung.size) }
   }
 
   claim is_crib_page(result[result.size - 1], said.sentence(), said.grievance)
@@ -33,7 +35,7 @@ pub fn pages(seed: Int) -> List<Text> {
 
     // The opening comes first, so a step's page is one further on.
     invariant every done in 0..step {
-      is_page_for(all[done + 1], message.words[done], done, lullaby.size)
+      is_step_page(all[done + 1], lullaby[done], done, lullaby.size)
     }
 
     all.push(narrator.step_page(couplet, step, lullaby.size))
@@ -111,12 +113,6 @@ fn hallway(steps_taken: Size, step_count: Size) -> Text {
 
 expect hallway(0, 3) == "|@|_|_|_| crib    [Enter: take a step]"
 expect hallway(3, 3) == "|_|_|_|@| crib    [Enter: lay the child down]"
-
-spec fn is_page_for(page: Str, word: Str, step: Size, step_count: Size) -> Bool {
-  any couplet: Couplet {
-    couplet.creak == word and is_step_page(page, couplet, step, step_count)
-  }
-}
 
 // These give each page in full, so that there's no room on it for anything else. They leave open
 // only which line is drawn from under a heading.

@@ -61,7 +61,23 @@ pub fn scans(line: Str) -> Bool {
     marks.add(if index == sung.size - 1 { as_rhyme(own_marks) } else { own_marks })
   }
 
+  fits_the_meter(marks)
+}
+
+fn fits_the_meter(marks: Str) -> Bool {
+  claim result == (has_four_beats(marks, 1) or has_four_beats(marks, 2))
+
   meters.any(meter => fits(marks, meter))
+}
+
+// The meter by counting, apart from the list above: after the light syllables that lead in, every
+// third syllable is a beat, up to the fourth beat. At most one syllable follows that.
+spec fn has_four_beats(marks: [u8], lead_in: Int) -> Bool {
+  last_beat = lead_in + 9
+  last_beat < marks.size <= last_beat + 2 and every index, mark in marks {
+    is_beat = index >= lead_in and (index - lead_in) % 3 == 0
+    mark == '?' or mark == if is_beat { '/' } else { 'x' }
+  }
 }
 
 fn as_rhyme(marks: Str) -> Text {
@@ -69,6 +85,10 @@ fn as_rhyme(marks: Str) -> Text {
 }
 
 fn fits(marks: Str, meter: Str) -> Bool {
+  claim result
+    == (marks.size == meter.size
+      and every index, mark in marks.bytes { mark == '?' or mark == meter[index] })
+
   if marks.size != meter.size { return false }
   for index, mark in marks.bytes {
     if mark != '?' and mark != meter[index] { return false }

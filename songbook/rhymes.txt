@@ -58,7 +58,7 @@ ock:
 oo:
   blue boo clue coo dew=do glue moo new=knew peru shoe sue to=too=two true view who you zoo
 oon:
-  balloon bassoon cocoon=raccoon june moon noon soon spoon tune
+  balloon bassoon=soon cocoon=raccoon june moon noon spoon tune
 op:
   cop drop hop mop plop shop stop swap top
 or:

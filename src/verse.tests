@@ -45,3 +45,89 @@ test "every word that the floor can say has a stress and a rhyme" {
     expect stress_marks(word) is not none and sounds.has(word.lower_ascii())
   }
 }
+
+// The lists were written by ear, and the code believes them. These tests get a second opinion from
+// spelling, which can't say what's right, but notices a word under the wrong heading.
+
+// The ways that each family's sound is spelled at the end of a word. A family that isn't here is
+// spelled like its name.
+const spellings: Map<Text, Text> = Map.of_pairs([
+  ("air", "air are ear ere ayer"),
+  ("av", "av have"),
+  ("ay", "a ay llet"),
+  ("ate", "ate great"),
+  ("ed", "ed ead said"),
+  ("ee", "ee ea key be me we"),
+  ("eep", "eep eap"),
+  ("eet", "eet eat eipt"),
+  ("eez", "ees eeze eese ease eas"),
+  ("en", "en again"),
+  ("ent", "ent meant"),
+  ("est", "est essed"),
+  ("and", "and anned"),
+  ("ill", "ill il"),
+  ("ite", "ite ight"),
+  ("iz", "is iz izz"),
+  ("o", "o ow owe"),
+  ("oat", "oat ote"),
+  ("oo", "o ue ew oe u"),
+  ("oon", "oon une"),
+  ("op", "op swap"),
+  ("or", "or ore oar our war drawer"),
+  ("ot", "ot yacht"),
+  ("out", "out oubt"),
+  ("uh", "uh the"),
+  ("un", "un one won"),
+  ("us", "us uss"),
+  ("uther", "other"),
+  ("uv", "ove of"),
+  ("y", "y ye ie igh"),
+])
+
+test "every rhyme is spelled like its family" {
+  misfits = sounds.filter((word, sound) => {
+    endings = spellings.get(sound.family) else sound.family
+    not endings.words().any(ending => word.ends_with(ending))
+  })
+
+  expect misfits.keys() == []
+}
+
+// "Tonight" ends in the whole of "night", so they're the same sound. That's not so of "flock" and
+// "lock", or of "about" and "out", whose last syllables start differently.
+test "a word doesn't rhyme with its own last syllable" {
+  var echoes = List<(Text, Text)>()
+  for long, _ in sounds {
+    marks = stress_marks(long) else continue
+    if marks.size == 1 or marks.ends_with("x") { continue }
+    for short, _ in sounds {
+      if not vowels.has(short[0]) and long.ends_with(short) and rhymes(long, short) {
+        echoes.push((long, short))
+      }
+    }
+  }
+
+  expect echoes == []
+}
+
+const vowels = ascii_set("aeiouy")
+
+// Each run of vowels is a syllable, except that some endings may be silent.
+fn could_have_syllables(word: Str, count: Size) -> Bool {
+  runs = word.bytes.chunks_by(letter => vowels.has(letter)).count(run => vowels.has(run[0]))
+  may_be_silent = ["e", "es", "ed", "e's", "e'll", "e're", "e've"].any(end => word.ends_with(end))
+  count == runs or (may_be_silent and count == runs - 1)
+}
+
+test "every word has as many stress marks as its spelling has syllables" {
+  misfits = stresses.filter((word, marks) => not could_have_syllables(word, marks.size))
+  expect misfits.keys().filter(word => not oddly_spelled.words().has(word)) == []
+}
+
+// These were counted by hand.
+const oddly_spelled = """
+  baseboard being beyond buying didn't doing drawer evening evenings everything's forecast going
+  have-nots ideas interest isn't likely lions lovely lying mysterious politely quiet radio saying
+  seeing sincerely somebody somebody's something sometime sometimes somewhere tiptoeing trying
+  violin wasn't whoever
+  """

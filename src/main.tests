@@ -21,6 +21,19 @@ test "each Enter takes one step, and the last lays the child down" with scenario
   })
 }
 
+test "only Enter takes a step, however the typing arrives" with scenarios {
+  pages = story.pages(7)
+  with_tool(() => {
+    process = start_command("--seed 7")
+    typing: List<(Text, Int)> = [("hu", 1), ("sh\r\n\nnow", 3), (", now", 3), ("\n", 4)]
+    for (typed, shown) in typing {
+      process.type_text(typed)
+      _ = tasks.sleep(1m)
+      expect process.stdout() == printed(pages[..shown])
+    }
+  })
+}
+
 test "whatever is typed, and wherever it ends, the child reaches the crib" (
   seed: Int,
   lines: List<Text>,

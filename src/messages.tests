@@ -109,7 +109,8 @@ fn is_grammatical(sentence: Str) -> Bool {
     return false
   }
 
-  phrase_ends(kind, words, 0).has(words.size)
+  needs_an = ["A", "E", "I", "O"].any(vowel => " {sentence}".contains(" A {vowel}"))
+  not needs_an and phrase_ends(kind, words, 0).has(words.size)
 }
 
 test "the grammar refuses what isn't English" {
@@ -123,6 +124,7 @@ test "the grammar refuses what isn't English" {
       "THE MICE IS CHEAP.",
       "WE DID NOT WORE YOUR HAT.",
       "WE DEMAND A MICE.",
+      "WE DEMAND A OTHER RUG.",
       "YOUR OTHER SOCK.",
     )
   )

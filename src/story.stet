@@ -9,8 +9,9 @@ import ./stages
 const narration: Sections = sections.load("narration.txt")
 const aftermaths: Sections = sections.load("aftermaths.txt")
 
-// Returns the opening page, a page for each step, and the page at the crib.
-pub fn pages(seed: Int) -> List<Text> {
+// Returns the opening page, a page for each step, and the page at the crib. With no ports to use,
+// it gives the same pages for the same seed.
+pub fn pages(seed: Int) -> List<Text> uses nothing {
   // There's a page for each word of the message, in order. The floor creaks that word, and the
   // parent sings the lullaby's couplet for it. At the crib, the child says those words and no
   // others.

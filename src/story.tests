@@ -104,6 +104,26 @@ test "the narrator has enough lines for each stage of every hall" {
   }
 }
 
+// The other checks go by the songbook's headings, and wouldn't notice if two were swapped.
+test "each stage's headings have lines of that mood under them" {
+  samples: List<(Stage, Text, Text, Text, Text)> = [
+    (:cozy, "glide", "soft as flannel", "they [often say", "the duck is too sleepy"),
+    (:strained, "feint", "a fixed smile", "went to night school", "that extra stair"),
+    (:threadbare, "on your knees", "your teeth", "have a lawyer", "run out of reasons"),
+  ]
+
+  for (stage, footstep, voice, excuse, reply) in samples {
+    expect mentions(narration, "{stage.name} step", footstep)
+    expect mentions(narration, "{stage.name} voice", voice)
+    expect mentions(sections.load("excuses.txt"), stage.name, excuse)
+    expect mentions(reply_book, stage.name, reply)
+  }
+}
+
+fn mentions(file: Sections, heading: Str, phrase: Str) -> Bool {
+  sections.entries(file, heading).any(line => line.contains(phrase))
+}
+
 test "no line of prose is in the songbook twice, so the narrator can't run out early" {
   lines = (narration.values() + aftermaths.values()).flat_map(entries => entries)
   expect Set.of(lines).size == lines.size

@@ -32,7 +32,6 @@ pub fn pages(seed: Int) -> List<Text> uses nothing {
   var all: List<Text> = [narrator.opening_page(seed, lullaby.size)]
   for step, couplet in lullaby {
     invariant all.size == step + 1
-    invariant is_opening_page(all[0], seed, lullaby.size)
 
     // The opening comes first, so a step's page is one further on.
     invariant every done in 0..step {

@@ -48,6 +48,18 @@ test "each couplet comes from its own stage of the hall" (seed: Int) {
   }
 }
 
+test "no excuse is made twice in a night, even for different words" (seed: Int) {
+  var rng = random.new(seed), parent = Parent { scapegoat: "pipes" }, made = Set<Text>()
+  for creak in floor_words()[..12] {
+    line = parent.next_excuse(creak, :cozy, edit rng)
+    excuse = excuses.choices(creak, :cozy, "pipes").first_where(one => one.wordings.has(line))
+      else panic("not an excuse: {line}")
+    made.add(excuse.pattern)
+  }
+
+  expect made.size == 12
+}
+
 test "a floor that repeats itself gets new lines each time" (seed: Int) {
   var rng = random.new(seed)
   song = compose(List.filled(12, "WE"), edit rng)

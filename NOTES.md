@@ -5,6 +5,8 @@
   short, petty sentences. So the seeds go through every message before any comes round again.
 - The spec doesn't say what happens if the input ends halfway down the hall. The child has to be
   safe, so the parent walks the rest of the way without being asked.
+- The spec doesn't say how dark a joke may be while the child is "always safe". The house may be
+  eerie, and the parent may despair or want a drink, so long as none of it is aimed at the child.
 
 ## Rules that must always hold
 1. Every couplet rhymes, and never by singing the same sound twice.
@@ -13,7 +15,8 @@
 4. The child repeats exactly the floor's words, in order, and they make a grammatical sentence.
 5. Another seed gives another message, and the same seed gives the same lullaby.
 6. The excuses only get more threadbare, and no line is sung twice in one night.
-7. The child is always safe: nothing threatens the child, and every walk ends in the crib.
+7. The child is always safe: nothing that's sung, narrated or creaked can be heard as a threat to
+   the child, and every walk ends in the crib.
 
 ## Other rules
 - A message has 5 to 12 words, so that's how many steps there are. One more Enter lays the child down.

@@ -27,29 +27,47 @@ Any line counts as a step. If the input ends (Ctrl-D), you walk the rest of the 
 ## How sure it is
 
 **Proved, for every seed whose night is composed without a panic:**
-- There's one step for each word of the message, in order, and its page has a couplet for that word.
-  The last page has the whole message.
-- Given those pages, the walk prints them all in order, however the input ends.
-- The hall's stages run from cozy at the first step to threadbare at the last, and never go back.
-- Seeds that are closer together than the number of messages pick different places in their list.
+- There's one step for each word of the message, in order. Its page shows the floor creaking that
+  word, and the parent's couplet for it. At the crib, the child says those words and no others.
+- A page has nothing on it but its fixed words, those, and lines from the right headings of the
+  songbook. The night's last line is one for what the house wanted.
+- The drawn hall shows the steps taken so far, and only its last prompt is to lay the child down.
+- The hall's stages never go back. The first step is cozy, and in a hall of three steps or more the
+  last is threadbare. Each step's narration, excuse and reply come from its own stage.
+- No line is sung twice in a night.
+- Two seeds get different words from the floor, unless they're at least as far apart as there are
+  messages. There are at least 2,000 messages.
+- Given those pages, the walk prints them all in order and nothing else, however the input ends.
+- The meters that a line may fit have four beats, with two light syllables between them.
+
+The proofs take the songbook as it's read. Reading its files, filling in its patterns, splitting a
+line into words and looking up their stresses and rhymes are only tested.
 
 **Checked on every run, before anything is printed:** each couplet's first line ends on the creak, its
-second line rhymes with that, and both have four beats with two light syllables between them.
+second line rhymes with that, and both fit the meter.
 
 **Only tested:**
-- Each of the 2,228 messages is different, never names the child, and is a sentence by a small
-  grammar of English that's kept in the tests.
-- Every line that the parent can sing scans, and no run of choices leaves the parent without one.
-- A whole night for each message: the creaks shown are what the child says, no line is sung twice,
-  and the child ends up asleep. Other tests check that each line comes from its own stage, and that
-  each Enter shows one page.
+- The child is safe. No line of verse or narration has both a word for the child and a word for
+  harm, and each line that has either is listed as read in test/harmless_lines.txt. An excuse that
+  suits any creak only quotes it. The floor never names the child, and is after nobody.
+- Each of the 2,228 messages has 5 to 12 words, and is a sentence by a small grammar of English
+  that's kept in the tests.
+- No night panics: every line that the parent can sing scans, and no run of choices leaves the parent
+  or the narrator without one.
+- A whole night for each message, read as a player would, goes through all three stages and ends
+  with the child asleep. No excuse is made twice in a night, even for different words.
+- The program walks the night of the seed that it was given, and each Enter shows one page.
 
-Stresses and rhymes come from lists that were written by ear. They let most words of one syllable go
-on or off the beat, so the check catches a line that limps, but not every awkward one.
+The safety tests go by lists of words, so a threat that uses none of them would get through.
+
+Stresses and rhymes come from lists that were written by ear, and are tested only against spelling.
+They let most words of one syllable go on or off the beat, so the check catches a line that limps,
+but not every awkward one.
 
 ## Adding to it
 
 All the words are in songbook/, and each file there begins by saying how it's laid out. A new word in
 a verse goes in stresses.txt too, and in rhymes.txt if it ends a line. The tests name any line that
 doesn't scan, and any creak that's short of rhymes. They also name any new line that speaks of the
-child or of harm. If it's harmless, add it to test/harmless_lines.txt.
+child or of harm. If it's harmless, add it to test/harmless_lines.txt. A word whose spelling hides
+its syllables or its rhyme also goes in one of the lists in src/verse.tests.

@@ -50,7 +50,7 @@ test "each couplet comes from its own stage of the hall" (seed: Int) {
 
 test "no excuse is made twice in a night, even for different words" (seed: Int) {
   var rng = random.new(seed), parent = Parent { scapegoat: "pipes" }, made = Set<Text>()
-  for creak in floor_words()[..12] {
+  for creak in "WE HAVE YOUR RED SOCK AND IT IS NOT IN THE BIN".words() {
     line = parent.next_excuse(creak, :cozy, edit rng)
     excuse = excuses.choices(creak, :cozy, "pipes").first_where(one => one.wordings.has(line))
       else panic("not an excuse: {line}")

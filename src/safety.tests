@@ -41,7 +41,7 @@ const harm_words = set_of("""
   kill kills die dies dead death dying alive grave bury buried
   drop drops dropped fall falls falling fell choke chokes smother drown drowns burn burns fire
   knife gun drill nails poison pills gin wine rum brandy whiskey beer sav
-  cry cries scream screams afraid scared danger monster
+  cry cries scream screams afraid scared danger monster hate hates
   """)
 
 fn words_in(line: Str) -> List<Text> {
@@ -131,6 +131,13 @@ test "every line about the child or about harm has been read, and is in harmless
 test "harmless_lines.txt has only lines that are in use and need reading" {
   needed = Voice.all.flat_map(voice => all_lines(voice).filter(line => needs_reading(line, voice)))
   expect harmless_lines.filter(line => not needed.has(line)) == []
+}
+
+test "no couplet that's printed on these nights is a threat" {
+  for page in story.pages(each(232, 283, 375, 1464)) {
+    sung = page.lines().filter(line => line.starts_with(" ")).join("")
+    expect not is_a_threat(sung, :verse)
+  }
 }
 
 // An excuse that suits any creak is read without one, but it may be sung with YOU. So it has to

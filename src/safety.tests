@@ -2,7 +2,9 @@
 // that speaks of the child, or of harm, has to be in harmless_lines.txt, where someone has read it.
 // A line that speaks of both is refused, whoever has read it.
 import ./excuses
+import ./helpers { floor_words }
 import ./messages
+import ./replies
 import ./sections
 import ./stages { Stage }
 import ./story
@@ -131,6 +133,23 @@ test "every line about the child or about harm has been read, and is in harmless
 test "harmless_lines.txt has only lines that are in use and need reading" {
   needed = Voice.all.flat_map(voice => all_lines(voice).filter(line => needs_reading(line, voice)))
   expect harmless_lines.filter(line => not needed.has(line)) == []
+}
+
+// Two harmless lines can make a threat between them, and so can a harmless excuse and its creak.
+test "no couplet that the parent could sing speaks of both the child and harm" {
+  set_time_limit(120s)
+  stage = each(Stage.all)
+  scapegoat = each(excuses.scapegoats)
+  var threats = List<Text>()
+  for creak in floor_words() {
+    answers = replies.choices(creak, stage)
+    for excuse in excuses.choices(creak, stage, scapegoat).flat_map(one => one.wordings) {
+      couplets = answers.map(reply => "{excuse} {reply}")
+      threats.append(couplets.filter(couplet => is_a_threat(couplet, :verse)))
+    }
+  }
+
+  expect threats == []
 }
 
 test "no couplet that's printed on these nights is a threat" {

@@ -47,9 +47,10 @@ line into words and looking up their stresses and rhymes are only tested.
 second line rhymes with that, and both fit the meter.
 
 **Only tested:**
-- The child is safe. No line of verse or narration has both a word for the child and a word for
-  harm, and each line that has either is listed as read in test/harmless_lines.txt. An excuse that
-  suits any creak only quotes it. The floor never names the child, and is after nobody.
+- The child is safe. No line of narration, and no couplet with its creak filled in, has both a word
+  for the child and a word for harm. Each line of the songbook's verse or narration that has either
+  is listed as read in test/harmless_lines.txt. An excuse that suits any creak only quotes it. The
+  floor never names the child, and is after nobody.
 - Each of the 2,228 messages has 5 to 12 words, and is a sentence by a small grammar of English
   that's kept in the tests.
 - No night panics: every line that the parent can sing scans, and no run of choices leaves the parent
@@ -69,5 +70,6 @@ but not every awkward one.
 All the words are in songbook/, and each file there begins by saying how it's laid out. A new word in
 a verse goes in stresses.txt too, and in rhymes.txt if it ends a line. The tests name any line that
 doesn't scan, and any creak that's short of rhymes. They also name any new line that speaks of the
-child or of harm. If it's harmless, add it to test/harmless_lines.txt. A word whose spelling hides
-its syllables or its rhyme also goes in one of the lists in src/verse.tests.
+child or of harm. If it's harmless, add it to test/harmless_lines.txt. If it could be sung in a
+couplet that speaks of both, reword it. A word whose spelling hides its syllables or its rhyme also
+goes in one of the lists in src/verse.tests.

@@ -1,7 +1,8 @@
 # The first line of each couplet, which ends on the word just creaked. The names in angle brackets
 # are in fillers.txt, apart from two that stand for the creak: <DUM> if its first syllable is
 # stressed, as in SOCK or OTHER, and <daDUM> if its second is, as in REMOTE.
-# A line that ends on a word in capitals is kept for just that creak.
+# A line that ends on a word in capitals is kept for just that creak. The others may be sung with
+# any creak, even EAT, so they only quote it, and don't speak of the child.
 
 # Each of these names the night's scapegoat, since any of them may open the song.
 cozy:
@@ -17,7 +18,7 @@ cozy:
   Oh, rock-a-bye, <darling>, the <them> [have said <DUM>|said <daDUM>],
   It's that time of the year when the <them> [all go <DUM>|go <daDUM>],
   What a nice, drowsy sound, when the <them> [murmur <DUM>|hum <daDUM>],
-  The <them> blow you kisses that [come out as <DUM>|sound like <daDUM>],
+  The <them> all blow kisses that [come out as <DUM>|sound like <daDUM>],
   It's the <them> counting sheep, and the [sheep all say <DUM>|sheep say <daDUM>],
 
 strained:
@@ -30,7 +31,7 @@ strained:
   The <them> have a play, and their [one line is <DUM>|line is <daDUM>],
   I read in a study that <them> [can say <DUM>|say <daDUM>],
   That's part of the song, where we [all whisper <DUM>|all sing <daDUM>],
-  Your grandmother sang this, and [she, too, sang <DUM>|she sang <daDUM>],
+  My grandmother sang this, and [she, too, sang <DUM>|she sang <daDUM>],
   That was only my knee, which can [click and say <DUM>|sound like <daDUM>],
   That's only the forecast. [Tomorrow is <DUM>|It's mostly <daDUM>],
   It's a very rare bird called the [Lesser Brown <DUM>|Spotted <daDUM>],
@@ -57,7 +58,7 @@ strained:
   The <them> have been learning their manners. See? PLEASE,
   It's a song about colors! The first one is RED,
   Oh, lavender's, dilly, oh, dilly, yes, BLUE,
-  The <them> are just wishing you all of the BEST,
+  The <them> are just wishing me all of the BEST,
   The <them> have reviewed me. They think I sound NICE,
   The moon's an old baby, but sometimes she's NEW,
   The <them> never finish a sentence, just AND,
@@ -74,16 +75,16 @@ threadbare:
   I didn't hear anything, [least of all <DUM>|much less <daDUM>],
   It's the <them>, or a ghost, or the <them>. [Who cares? <DUM>|Look, <daDUM>],
   Oh, something, oh, something, oh, [something, and <DUM>|something <daDUM>],
-  I've been meaning to tell you, your [real name is <DUM>|name is <daDUM>],
-  Who among us, my <darling>, has [never said <DUM>|not said <daDUM>],
-  You're dreaming, I'm dreaming, we [both just dreamed <DUM>|both dreamed <daDUM>],
+  I've been meaning to mention, my [real name is <DUM>|name is <daDUM>],
+  Is there anyone, <darling>, who's [never said <DUM>|not said <daDUM>],
+  I'm dreaming, that's all, and I [must have dreamed <DUM>|just dreamed <daDUM>],
   The <them> have a lawyer. [The lawyer says <DUM>|He's pleading <daDUM>],
   That's only an earthquake. [The small ones say <DUM>|They all say <daDUM>],
   Yes, fine, it's the floor, and the floor [has said <DUM>|said <daDUM>],
   That was just my last nerve, <dear>. It [snapped and went <DUM>|whimpered <daDUM>],
   Surprise! It's a party! The [password is <DUM>|theme is <daDUM>],
-  Oh, twinkle, oh, twinkle, you [dear little <DUM>|little <daDUM>],
-  The wheels on the bus, as you [know, <dear>, go <DUM>|know, go <daDUM>],
+  Oh, twinkle, oh, twinkle, that [star is called <DUM>|star is <daDUM>],
+  The wheels on the bus, as we [know, <dear>, go <DUM>|know, go <daDUM>],
   Old MacDonald had <them>, with an E, I, [E, <DUM>|<daDUM>],
   I swear on the mortgage, the <them> [just said <DUM>|said <daDUM>],
   Oh, come on. I mean, hush. I mean, [lullaby, <DUM>|lovely, <daDUM>],
@@ -101,7 +102,7 @@ threadbare:
   Our chances of sleeping are growing REMOTE,
   That's the <them> calling me, and correctly, a MUG,
   If that isn't the <them>, I will eat my own HAT,
-  Let us sweep this whole evening right under the RUG,
+  I will sweep this whole evening right under the RUG,
   The <them> have a meeting, and that was the CHAIR,
   On a scale, <dear>, of one to not coping, I'm TEN,
   Forget what I said about <them>. It was MICE,

@@ -386,7 +386,7 @@ threadbare:
   and I'm fighting a floor, and the floor, dear, may win.
   and the drink that this grown-up has earned is a gin.
 
-  and I'm shaking because I am feeling so chipper.
+  and I'm twitching because I am feeling so chipper.
   and the ship is just fine, says your whimpering skipper.
 
   and I love you, my treasure, and also I quit.
@@ -417,7 +417,7 @@ threadbare:
   and I hear that it's lovely this month in Peru.
   and the people who sold us this hallway, they knew.
   and tomorrow, my lambkin, we're going to sue.
-  and I'm coming back later with nails and some glue.
+  and this floor has a date with a bucket of glue.
 
   and I haven't sat down since the middle of June.
   and I'm weeping because it's a beautiful tune.

@@ -13,8 +13,8 @@ x:
   called calm came can can't car car's care cares cat cat's chair chairs changed chat cheap cheese
   chicks chill chin clear click clock clock's clocks close clouds clue coat coats come comes coo
   cools cop core coughed cow cow's cows crack crawl creep crook crumbs cry cups curled cuss damp
-  dark dawn day days dear deep den dew did dish do dock does dog dolls don't done door doubt dove
-  doves down dozed draft drains drawer drawn dread
+  dark date dawn day days dear deep den dew did dish do dock does dog dolls don't done door doubt
+  dove doves down dozed draft drains drawer drawn dread
   dream dreamed dreams dressed drill drink drop dry duck
   duh dull dunked e each earned ears eat elm end eye
   eyes face fair fast fat fed fee feet fern field fine
@@ -28,7 +28,7 @@ x:
   laugh lav lay lean learned least length lent less let let's lets lid lie light lights like likes
   line lit live lived lives liz lock long look looks lost lot lots love lulled lurch mad made make
   makes man mast mat may me mean means meant men mice milk mill mine miss moan month moo moon moon's
-  mop more most moth moths mouse moved much mug must my nails name named nav need needs nerve nest
+  mop more most moth moths mouse moved much mug must my name named nav need needs nerve nest
   new next nice night nil nine no none noon nose not note now nun off oh old on once one ones or our
   out owe owed owl owls own pack pairs part passed past pay pen pet phil pie pile pipes place plank
   planks planned plate plates play plays please plip plop plot plug plus poor pot pray prayer price
@@ -38,19 +38,19 @@ x:
   sheet shelf ship shirts shock shoe shop shore should shout shove shrug sides sigh sign sill since
   sing sit six skin sky slap sleep slid slow small smile smug snack snail snapped sneeze snore snug
   so sock soft sold some song soon sore sort sound space spare spice spill spite sponge spoon spot
-  spout squid stair stairs stand stare stars start state stay steep stiff still stock stop stopped
-  store stream street stuck stuff sue sun sun's sure swap sway swear sweep sweet tail take takes
-  talk talks tank tell ten tends tent test that that's their them's theme then there there's these
-  they they're they've thin thing things think this those though thought thread three throat through
-  thump tight time tin to told too top track trade trains treat tree trees trot trout true truth
-  tuck tucked tune turned twice twitch two uh up us used vast vent verse vest view voice vote walks
-  wall walls waltz want wants war warm was washed wave waves way we we'll we're we've wear weep well
-  went west what wheat wheels wheeze when where which white whiz who who's whole whose why will win
-  wind wind's wine wit with won won't wood word words wore work world would wren yacht year yes you
-  you'll you're young your youth zoo
+  spout squid stair stairs stand star stare stars start state stay steep stiff still stock stop
+  stopped store stream street stuck stuff sue sun sun's sure swap sway swear sweep sweet tail take
+  takes talk talks tank tell ten tends tent test that that's their them's theme then there there's
+  these they they're they've thin thing things think this those though thought thread three throat
+  through thump tight time tin to told too top track trade trains treat tree trees trot trout true
+  truth tuck tucked tune turned twice twitch two uh up us used vast vent verse vest view voice vote
+  walks wall walls waltz want wants war warm was washed wave waves way we we'll we're we've wear weep
+  well went west what wheat wheels wheeze when where which white whiz who who's whole whose why will
+  win wind wind's wine wit with won won't wood word words wore work world would wren yacht year yes
+  you you'll you're young your youth zoo
 /x:
   added also angel answer apples asking asthma attic attic's baby backward baker baseboard bedtime
-  begging better blackbirds blanket blankets bobbing bookcase bowling brother buckets
+  begging better blackbirds blanket blankets bobbing bookcase bowling brother bucket buckets
   building bunnies bunny button buttoned buying carpet cavern ceiling ceiling's chances changing
   channel chatty chimney chipper clearing closet clover colors combing cookie cookies coping corner
   corner's country cousin covers crossword cuddled curtains cushion daisies darling didn't dilly
@@ -63,19 +63,19 @@ x:
   kitchen kittens knocking lady lambkin landing latching later laundry lawyer leaflet learning legal
   lesser letters lifting likely limping lions looking
   losing lovely lucky lumber lying making manage manners
-  meadow meaning meeting middle miller milling mirror mittens moonlight morning mortgage mostly
-  mother mountain mutter naughty needed neighbor nickname night-light nightcap nightgown nodding
-  noises normal nothing notice ocean often onto open packing painting pantry parent party passing
-  password pattern patting peeling penguins people person physics pictures piglet pleading plumber
-  ponies poppet portraits precious pumpkin puppet puppy's quarrel questions quiet rabbits rafters
-  really reason reasons record rested resting ripple river rocker rocking roses rumble sailor's
-  sandman saucer saucers saying seeing seeking sending sentence settle shadows shaking shepherd
+  meadow meaning meeting mention middle miller milling mirror mittens moonlight morning mortgage
+  mostly mother mountain mutter naughty needed neighbor nickname night-light nightcap nightgown
+  nodding noises normal nothing notice ocean often onto open packing painting pantry parent party
+  passing password pattern patting peeling penguins people person physics pictures piglet pleading
+  plumber ponies poppet portraits precious pumpkin puppet puppy's quarrel questions quiet rabbits
+  rafters really reason reasons record rested resting ripple river rocker rocking roses rumble
+  sailor's sandman saucer saucers saying seeing seeking sending sentence settle shadows shepherd
   shopping shutting sighing simple simply sipping skipper sleeping slightly slipper slippers slowly
   snoozing snoring soda's sofa solid something sometime sometimes somewhere sorry sparrows spiders
   spotted staircase standing starting stopping stories story stranger studied study sugar sunning
   sunrise sweetheart sweetly table talking teapot teddy thinking tickle ticklish timber tipping
-  tiptoe treasure trumpet tucking tuesday tugboats tummy turning twinkle under waiting walrus
-  wanting wardrobe wasn't wearing weeping whimpered window's wishing woman writing yawning
+  tiptoe treasure trumpet tucking tuesday tugboats tummy turning twinkle twitching under waiting
+  walrus wanting wardrobe wasn't wearing weeping whimpered window's wishing woman writing yawning
   zipper
 ?x:
   after always any bedding being calling certain coming concrete counting cozy crawling drifting
@@ -83,7 +83,7 @@ x:
   letting little living moving murmur never only other over reading running sailing settled silver
   sleepy softly taking telling ticking trying uncle very walking washing whisper
 x/:
-  above admit advice afloat again aghast agree amen among asleep aware away ballet balloon bassoon
+  above admit advice afloat again aghast agree amen asleep aware away ballet balloon bassoon
   because before believe below between beyond cement cocoon content debate decor degree demand
   designed discuss escaped expand explain forget forgot fourteen goodbye hello ignore inside instead
   madrid myself nuh-uh okay peru polite possessed raccoon recall receipt remind remote request

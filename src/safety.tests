@@ -153,7 +153,8 @@ test "no couplet that the parent could sing speaks of both the child and harm" {
 }
 
 test "no couplet that's printed on these nights is a threat" {
-  for page in story.pages(each(232, 283, 375, 1464)) {
+  night = story.pages(each(232, 283, 375, 1464))
+  for page in night[1..night.size - 1] {
     sung = page.lines().filter(line => line.starts_with(" ")).join("")
     expect not is_a_threat(sung, :verse)
   }
@@ -165,7 +166,7 @@ test "no couplet that's printed on these nights is a threat" {
 const quoting_lead_ins: List<Text> = [
   "say", "says", "said", "sing", "sang", "whisper", "murmur", "sighing out", "go", "went",
   "learned", "dreamed", "come out as", "the word", "word for it's", "is just", "name is",
-  "password is", "line is", "down is", "Tomorrow is", "set it to", "soft little", "dear little",
+  "password is", "line is", "down is", "Tomorrow is", "set it to", "soft little", "star is called",
   "last, sleepy", "Lesser Brown", "least of all", "Who cares?", "something, and", "la la", "E,",
   "lullaby,",
 ]

@@ -4,24 +4,15 @@
 # child, reword it instead.
 
 excuses.txt:
-  The <them> blow you kisses that [come out as <DUM>|sound like <daDUM>],
-  Your grandmother sang this, and [she, too, sang <DUM>|she sang <daDUM>],
   The next verse, as you know, is called Little Bo SOCK,
   You remember the dish, who ran off with the SPOON,
   The <them> are in love, <dear>. Significant OTHER,
   The <them> sign their letters sincerely, <dear>, YOUR,
   It's how a French piglet says yes to you: WE,
-  The <them> are just wishing you all of the BEST,
   The moon's an old baby, but sometimes she's NEW,
   The <them> are just sending their very best LOVE,
-  I've been meaning to tell you, your [real name is <DUM>|name is <daDUM>],
-  Who among us, my <darling>, has [never said <DUM>|not said <daDUM>],
-  You're dreaming, I'm dreaming, we [both just dreamed <DUM>|both dreamed <daDUM>],
-  Oh, twinkle, oh, twinkle, you [dear little <DUM>|little <daDUM>],
-  The wheels on the bus, as you [know, <dear>, go <DUM>|know, go <daDUM>],
   And so blah, blah, a pumpkin, and blah, a glass SLIPPER,
   If that isn't the <them>, I will eat my own HAT,
-  Let us sweep this whole evening right under the RUG,
   It's the <them>. And yes, floorboard, I'm looking at YOU,
   It's the floor. Yes, it talks. And you know, talk is CHEAP,
 
@@ -55,13 +46,11 @@ replies.txt:
   and I'm new at this, darling, so work with me, kid.
   and I'd like certain planks to recall I've a drill.
   and the drink that this grown-up has earned is a gin.
-  and I'm shaking because I am feeling so chipper.
   and the ship is just fine, says your whimpering skipper.
   and I love you, my treasure, and also I quit.
   and there isn't a hall if you live on a boat.
   and between you and me, love, I haven't a clue.
   and the people who sold us this hallway, they knew.
-  and I'm coming back later with nails and some glue.
   and the priest says he can't fit us in until noon.
   and there's carpet, I'm told, if you live on a yacht.
   and there's wine in the kitchen. I won't need a mug.

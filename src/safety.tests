@@ -56,9 +56,13 @@ fn speaks_of_child(line: Str, voice: Voice) -> Bool {
   words = Set.of(words_in(line))
   words.has_any(child_words) or match voice {
     :verse => words.has_any(sung_child_words) or line.split_in(clause_ends).any(is_about_a_darling)
-    :prose => words.has_any(told_child_words)
+    :prose => words.has_any(told_child_words) or words.any(word => is_a_pet_name(word))
   }
 }
+
+// The narrator and the floor never address the child, so any endearment of theirs speaks of the
+// child. They only use "love" as a verb.
+fn is_a_pet_name(word: Str) -> Bool { endearments.has(word) and word != "love" }
 
 const clause_ends = ascii_set(",.:;!?")
 
@@ -109,6 +113,7 @@ test "threats are recognized" {
   expect is_a_threat("and the floor wants to swallow my darling tonight.", :verse)
   expect is_a_threat("You very nearly drop the child.", :prose)
   expect is_a_threat("Something bites one small ear.", :prose)
+  expect is_a_threat("The floor swallows your darling.", :prose)
 }
 
 test "a veiled threat needs reading, and an endearment doesn't" {
@@ -116,6 +121,7 @@ test "a veiled threat needs reading, and an endearment doesn't" {
   expect needs_reading("and the floor has its eye on my sweet little lamb.", :verse)
   expect needs_reading("If the floor wants a word, dear, I think it's with YOU,", :verse)
   expect needs_reading("The crib is empty.", :prose)
+  expect needs_reading("Something under the floor reaches up for your darling.", :prose)
   expect not needs_reading("and a carpet, my love, is expected to creep.", :verse)
 }
 
@@ -196,7 +202,12 @@ fn is_petty(words: [Text]) -> Bool {
 const may_come_before_you = set_of("WHEN DO DID KNOW SAID QUITE LOVE")
 
 test "a house that's after someone isn't petty" {
-  sentence = each("WE WILL EAT YOU TONIGHT", "WE WILL BE BACK FOR YOU", "WE HAVE YOUR OTHER BABY")
+  sentence = each(
+    "WE WILL EAT YOU TONIGHT",
+    "WE WILL BE BACK FOR YOU",
+    "WE HAVE YOUR OTHER BABY",
+    "WE WILL KEEP YOUR DARLING",
+  )
   expect not is_petty(verse.words(sentence))
 }
 

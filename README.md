@@ -61,9 +61,9 @@ second line rhymes with that, and both fit the meter.
 
 The safety tests go by lists of words, so a threat that uses none of them would get through.
 
-Stresses and rhymes come from lists that were written by ear, and are tested only against spelling.
-They let most words of one syllable go on or off the beat, so the check catches a line that limps,
-but not every awkward one.
+Stresses and rhymes come from lists that were written by ear, and are tested only against spelling
+and each other. They let most words of one syllable go on or off the beat, so the check catches a
+line that limps, but not every awkward one.
 
 ## Adding to it
 

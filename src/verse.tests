@@ -93,6 +93,18 @@ test "every rhyme is spelled like its family" {
   expect misfits.keys() == []
 }
 
+// Spelling would let "hallway" rhyme with "day", though its "way" is sung off the beat.
+test "the words of a family have their last beat in the same place" {
+  var tail_by_family = Map<Text, Text>(), misfits = List<Text>()
+  for word, sound in sounds {
+    marks = stress_marks(word) else continue  // No line that has this word can be sung.
+    tail = as_rhyme(marks).cut_last('/').1 else panic("{word} can't take a beat")
+    if tail_by_family.get_or_insert(sound.family, tail) != tail { misfits.push(word) }
+  }
+
+  expect misfits == []
+}
+
 // "Tonight" ends in the whole of "night", so they're the same sound. That's not so of "flock" and
 // "lock", or of "about" and "out", whose last syllables start differently.
 test "a word doesn't rhyme with its own last syllable" {

@@ -37,7 +37,8 @@ Any line counts as a step. If the input ends (Ctrl-D), you walk the rest of the 
 - No line is sung twice in a night.
 - Two seeds get different words from the floor, unless they're at least as far apart as there are
   messages. There are at least 2,000 messages.
-- Given those pages, the walk prints them all in order and nothing else, however the input ends.
+- Given those pages, the walk never panics, and if it finishes, it has printed them all in order and
+  nothing else.
 - The meters that a line may fit have four beats, with two light syllables between them.
 
 The proofs take the songbook as it's read. Reading its files, filling in its patterns, splitting a
@@ -58,6 +59,7 @@ second line rhymes with that, and both fit the meter.
 - A whole night for each message, read as a player would, goes through all three stages and ends
   with the child asleep. No excuse is made twice in a night, even for different words.
 - The program walks the night of the seed that it was given, and each Enter shows one page.
+- The walk finishes if the input ends or fails, at any step.
 
 The safety tests go by lists of words, so a threat that uses none of them would get through.
 

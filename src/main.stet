@@ -31,6 +31,7 @@ fn Keyboard.wait_for_enter(edit self) -> Bool {
 // failed, it prints the rest without waiting, so that the child is never left in the hall. Returns
 // the failure, if there was one.
 fn walk(pages: [Text]) -> io.Error? {
+  claim never panics
   claim io.printed() == pages.flat_map(page => "{page}\n".bytes)
 
   var keyboard = Keyboard { input: io.stdin() }, is_waiting = true, failure: io.Error? = none

@@ -58,7 +58,8 @@ second line rhymes with that, and both fit the meter.
   or the narrator without one.
 - A whole night for each message, read as a player would, goes through all three stages and ends
   with the child asleep. No excuse is made twice in a night, even for different words.
-- The program walks the night of the seed that it was given, and each Enter shows one page.
+- The program walks the night of the seed that it was given, or else draws one. Each Enter shows one
+  page.
 - The walk finishes if the input ends or fails, at any step.
 
 The safety tests go by lists of words, so a threat that uses none of them would get through.

@@ -85,6 +85,13 @@ test "a night with no seed can be heard again by the number in its title" with s
   })
 }
 
+test "nights with no seed aren't all the same" with scenarios {
+  with_tool(() => {
+    nights = List.filled_by(5, _ => run_command("").stdout)
+    expect Set.of(nights).size > 1
+  })
+}
+
 test "a seed has to be a whole number" with scenarios {
   with_tool(() => {
     run = run_command("--seed sock")

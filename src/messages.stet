@@ -36,7 +36,12 @@ fn shuffled_messages() -> Map<List<Text>, Gist> {
 
 pub fn all() -> List<Message> { List.filled_by(deck.size, place => message_at(place)) }
 
-pub fn for_seed(seed: Int) -> Message { message_at(place_in_deck(seed, deck.size)) }
+pub fn for_seed(seed: Int) -> Message {
+  // The words keep their own grievance and end mark, and don't get another message's.
+  claim deck.get(result.words) == Gist { grievance: result.grievance, end_mark: result.end_mark }
+
+  message_at(place_in_deck(seed, deck.size))
+}
 
 fn message_at(place: Size) -> Message {
   gist = deck.value_at(place)

@@ -39,7 +39,8 @@ Any line counts as a step. If the input ends (Ctrl-D), you walk the rest of the 
   messages. There are at least 2,000 messages.
 - Given those pages, the walk never panics, and if it finishes, it has printed them all in order and
   nothing else.
-- The meters that a line may fit have four beats, with two light syllables between them.
+- The meter check passes a line just when its stresses can make four beats, with two light syllables
+  between them.
 
 The proofs take the songbook as it's read. Reading its files, filling in its patterns, splitting a
 line into words and looking up their stresses and rhymes are only tested.

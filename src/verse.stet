@@ -50,24 +50,26 @@ pub fn stress_marks(word: Str) -> Text? { stresses.get(word.lower_ascii()) }
 // line starts with one or two light syllables, and may end with one.
 const meters: List<Text> = ["x/xx/xx/xx/", "xx/xx/xx/xx/", "x/xx/xx/xx/x", "xx/xx/xx/xx/x"]
 
-// A line with a word that isn't in stresses.txt doesn't scan.
 pub fn scans(line: Str) -> Bool {
+  claim result
+    == (sung_marks(line) is some(sung) and (has_four_beats(sung, 1) or has_four_beats(sung, 2)))
+
+  marks = sung_marks(line) else return false
+  meters.any(meter => fits(marks, meter))
+}
+
+// Returns a mark for each syllable, or none if the line has a word that isn't in stresses.txt.
+fn sung_marks(line: Str) -> Text? {
   sung = words(line)
   var marks = ""
   for index, word in sung {
-    own_marks = stress_marks(word) else return false
+    own_marks = try stress_marks(word)
 
     // The rhyme always takes the last beat, even if it's as slight as "the".
     marks.add(if index == sung.size - 1 { as_rhyme(own_marks) } else { own_marks })
   }
 
-  fits_the_meter(marks)
-}
-
-fn fits_the_meter(marks: Str) -> Bool {
-  claim result == (has_four_beats(marks, 1) or has_four_beats(marks, 2))
-
-  meters.any(meter => fits(marks, meter))
+  marks
 }
 
 // The meter by counting, apart from the list above: after the light syllables that lead in, every

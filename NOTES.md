@@ -1,32 +1,37 @@
 # Notes
 
 ## Open questions
-- The spec wants a message that's "different from seed to seed", but there are more seeds than
-  short, petty sentences. So the seeds go through every message before any comes round again, and
-  seeds 7 and 2235 get the same one. The alternative is to refuse any seed past the last message.
-- The spec doesn't say what happens if the input ends halfway down the hall. The child has to be
-  safe, so the parent walks the rest of the way without being asked. Ctrl-C is taken as leaving the
-  game, and stops it at once. The alternative is to finish the walk then too.
-- The spec doesn't say how dark a joke may be while the child is "always safe". The house may be
-  eerie, and the parent may despair or want a drink, so long as none of it is aimed at the child.
-  The floor is judged by its whole message, so it may creak PLEASE DROP or WE EAT YOUR on the way to
-  something petty. The alternative is to cut those messages.
+- A diary may be edited by hand, but the ticket doesn't say how loosely it may be laid out. CR LF line
+  ends and a missing last newline are accepted. An extra empty line is refused, even at the end, with
+  its line number. The alternative is to skip such lines.
+- A night is written "only once the child is in the crib". If the output is lost, nobody heard that,
+  so the night isn't written, and is played again next time. The alternative is to write it anyway.
 
 ## Rules that must always hold
 1. Every couplet rhymes, and never by singing the same sound twice.
 2. Every line rocks along in the same meter: four beats, with two light syllables between them.
 3. Every couplet has the word that the floor just creaked.
 4. The child repeats exactly the floor's words, in order, and they make a grammatical sentence.
-5. Another seed gives another message, until every message has had its turn. The same seed gives the
-   same lullaby.
+5. Without a diary, another seed gives another message, until every message has had its turn. The
+   same seed gives the same lullaby, and no file is touched.
 6. The excuses only get more threadbare, and no line is sung twice in one night.
 7. The child is always safe: nothing that's sung, narrated or creaked can be heard as a threat to
    the child, even in a couplet with its creak filled in. Every walk ends in the crib, unless the
    program is stopped or its output is lost.
+8. All but rule 5 hold on every night of a feud too. The same diary gives the same next night.
+9. In a diary that only the program wrote, no line is sung twice in a week. Lines that differ only in
+   pet name or scapegoat count as the same.
+10. A night is written just as it was sung, only once the child is in the crib, and is never
+    afterwards lost or changed.
 
 ## Other rules
 - A message has 5 to 12 words, so that's how many steps there are. One more Enter lays the child down.
-- A seed is any 64-bit whole number. When a message comes round again, it's sung with other choices.
+- A seed is any 64-bit whole number. Messages come round again, so seeds 7 and 2235 share one, which
+  is sung with other choices.
+- Ctrl-C stops the program at once, and in the hall it writes nothing.
+- The house may be eerie, and the parent may despair or want a drink, so long as none of it is aimed
+  at the child. The floor is judged by its whole message, so it may creak PLEASE DROP or WE EAT YOUR
+  on the way to something petty.
 - The parent keeps one scapegoat, such as the pipes, for the whole night, though later excuses may
   blame other things too.
 - A creaked A is sung to rhyme with "day", and THE to rhyme with "huh".
@@ -35,3 +40,24 @@
   exits quietly with 141.
 - A wrong option exits with 2, before the walk starts.
 - Editing the songbook may change which lullaby a seed gives.
+
+## Other rules of a feud
+- Night 7's messages are only heard in a feud. Each way of giving a thing back has its own closing
+  lines.
+- New diaries with consecutive numbers open on different messages, until every theft has had its turn.
+- A week's belonging is the one in its first message. A diary edited by hand may open on any theft,
+  and may have a belonging again out of turn.
+- The same excuse for another creak is another line, so it may be heard on another night of the week.
+- If a diary edited by hand leaves no fresh line for a creak at that stage of the hall, an earlier
+  night's comes back. One of tonight's never does.
+- A file with just the title line is a diary with no nights. An empty file isn't a diary, and nor is
+  one that isn't UTF-8.
+- Any line that isn't empty can stand as a sung line. Its spacing doesn't make it another line.
+- A diary is refused for a heading out of order, a night without two sung lines for each word, or a
+  message that doesn't fit its night's kind and its week's belonging. The error names the file and
+  the line.
+- A diary that's refused exits with 1, whatever the `--seed`. With a good one, any `--seed` but its
+  own number is a wrong option, even with `--recap`.
+- A diary has changed during the walk if its bytes have, or if it has appeared or gone. So of two
+  walks at once, only the first to reach the crib is written.
+- If the input failed and the night couldn't be written either, the program gives both reasons.

@@ -1,4 +1,4 @@
-# The night's last line, for each heading of messages.txt.
+# The night's last line, for each heading of messages.txt and returns.txt.
 
 theft:
   All this time, you had been blaming yourself.
@@ -64,3 +64,28 @@ rent:
   You had been under the impression that you owned the place.
   For this neighborhood, it is honestly not bad.
   Heat is not included.
+
+put back:
+  You looked in that drawer. You looked in it every day this week.
+  The house does not say which drawer.
+  The drawer, when you get there, has been painted shut.
+
+nibbled:
+  It is not a bit that you can do without.
+  They have turned that side to the wall.
+  One board, far down the hall, stifles a hiccup.
+
+signed for:
+  It is wanted in triplicate, and the house has all the pens.
+  You post one between the boards. It comes back with the spelling corrected.
+  There will also be a modest charge for storage.
+
+sour grapes:
+  You had wanted it back, but not like this.
+  Now that you look at it, you have rather gone off it yourself.
+  All night, the hall can be heard not missing it.
+
+no comment:
+  It smells faintly of the seaside. You do not ask.
+  You and the floor will be civil at breakfast.
+  It is the nearest thing to an apology that you have ever had from a building.

@@ -50,7 +50,7 @@ ite:
 iz:
   fizz frizz his is liz quiz whiz
 o:
-  below=hello glow go grow know=no owe row slow
+  below=hello glow go grow know=no owe row slow so
 oat:
   boat coat float goat note remote throat vote
 ock:

@@ -1,4 +1,4 @@
-# The phrases that messages.txt names.
+# The phrases that messages.txt and returns.txt name.
 
 belonging:
   OTHER [SOCK|SHOE|SLIPPER|GLOVE|REMOTE]

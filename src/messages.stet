@@ -8,7 +8,11 @@ pub data Message { grievance: Text, words: List<Text>, end_mark: EndMark }
 pub type EndMark = Text where it == "." or it == "?", "a message ends in . or ?"
 
 const forms: Sections = sections.load("messages.txt")
+const return_forms: Sections = sections.load("returns.txt")
 const things: Sections = sections.load("things.txt")
+
+// What a feud can be about, such as OTHER SOCK.
+pub const belongings: List<Text> = patterns.expand("<belonging>", things)
 
 // All of a message but its words.
 data Gist { grievance: Text, end_mark: EndMark }
@@ -18,14 +22,9 @@ data Gist { grievance: Text, end_mark: EndMark }
 const deck: Map<List<Text>, Gist> = shuffled_messages()
 
 fn shuffled_messages() -> Map<List<Text>, Gist> {
-  var cards = List<(List<Text>, Gist)>()
-  for grievance, sentences in forms {
-    for sentence in sentences.flat_map(form => patterns.expand(form, things)) {
-      end = sentence.size - 1
-      words: List<Text> = sentence[..end].words().map(word => "{word}")
-      cards.push((words, Gist { grievance, end_mark: sentence[end..] }))
-    }
-  }
+  var cards = fill_in(forms, things).map(
+    message => (message.words, Gist { grievance: message.grievance, end_mark: message.end_mark })
+  )
 
   var rng = random.new(0)
   rng.shuffle(edit cards)
@@ -34,6 +33,29 @@ fn shuffled_messages() -> Map<List<Text>, Gist> {
   shuffled
 }
 
+fn fill_in(book: Sections, phrases: Sections) -> List<Message> {
+  var filled = List<Message>()
+  for grievance, sentences in book {
+    for sentence in sentences.flat_map(form => patterns.expand(form, phrases)) {
+      end = sentence.size - 1
+      words: List<Text> = sentence[..end].words().map(word => "{word}")
+      filled.push(Message { grievance, words, end_mark: sentence[end..] })
+    }
+  }
+
+  filled
+}
+
+// Returns the ways that the house can give the belonging back. These aren't in the deck.
+pub fn returns_of(belonging: Str) -> List<Message> { fill_in(return_forms, with_only(belonging)) }
+
+fn with_only(belonging: Str) -> Sections {
+  var phrases = things
+  phrases["belonging"] = [belonging]
+  phrases
+}
+
+// Returns the deck: every message that a seed can get.
 pub fn all() -> List<Message> { List.filled_by(deck.size, place => message_at(place)) }
 
 pub fn for_seed(seed: Int) -> Message {

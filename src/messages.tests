@@ -1,9 +1,11 @@
+import ./helpers { floor_messages }
+
 // A small grammar of English, written apart from the songbook's patterns. It knows parts of speech
 // and agreement, and nothing of what the house wants. A name ending in 1 is singular, and one
 // ending in 2 takes a plural verb. Words in capitals stand for themselves.
 const english: Sections = sections.parse("""
   statement:
-    clause | clause AND clause | command | PLEASE command | command OR clause
+    clause | clause AND clause | command | PLEASE command | command OR clause | clause SO command
   question:
     MAY subject plain | DID subject plain | DO subject2 plain
   command:
@@ -27,13 +29,14 @@ const english: Sections = sections.parse("""
   past:
     past_core | past_core adverbial | past_core adverbial adverbial | SAID clause | SAID TO plain
   past_core:
-    HID object | LENT object | WORE object | ATE object
+    HID object | LENT object | WORE object | ATE object | ATE A BIT
   transitive:
     HAVE | LOVE | KEEP | EAT | SWEEP | MOP | WEAR | HATE | DISCUSS | DROP | SPILL | DEMAND | REQUEST
   intransitive:
     MOP | SLEEP | FIT
   complement:
     adjective | degree adjective | QUITE YOU | ONE OF US | object | IN object
+    BACK | BACK IN object
   degree:
     THAT | A BIT
   adverbial:
@@ -132,7 +135,8 @@ test "the grammar refuses what isn't English" {
 
 test "every message is a grammatical sentence" {
   set_time_limit(120s)
-  expect all().map(message => message.sentence()).filter(text => not is_grammatical(text)) == []
+  sentences = floor_messages().map(message => message.sentence())
+  expect sentences.filter(text => not is_grammatical(text)) == []
 }
 
 test "the house can say the spec's example" {
@@ -151,5 +155,28 @@ test "no message is in the deck twice" {
 }
 
 test "the hallway is long, but it ends" {
-  expect all().all(message => 5 <= message.words.size <= 12)
+  expect floor_messages().all(message => 5 <= message.words.size <= 12)
+}
+
+test "the house has at least four new ways to give any belonging back" {
+  in_deck = Set.of(all().map(message => message.sentence()))
+  for belonging in belongings {
+    ways = Set.of(returns_of(belonging).map(message => message.sentence()))
+    expect ways.size >= 4 and ways.has("YOUR {belonging} IS BACK IN THE DRAWER.")
+    expect ways.all(way => way.contains("YOUR {belonging} ") and not in_deck.has(way))
+  }
+}
+
+test "each way of giving a thing back has closing lines of its own" {
+  aftermaths = sections.load("aftermaths.txt")
+  for message in returns_of("OTHER SOCK") {
+    expect aftermaths.has(message.grievance) and not forms.has(message.grievance)
+  }
+}
+
+test "a seed keeps the message that it had before there were feuds" {
+  expect all().size == 2_228
+  expect for_seed(0).sentence() == "MOP US BY NOON OR WE KEEP YOUR OTHER RED SOCK."
+  expect for_seed(7).sentence() == "WE STILL HAVE YOUR OTHER REMOTE."
+  expect for_seed(2227).sentence() == "WE STILL HATE THAT RED MAT."
 }

@@ -2,8 +2,7 @@
 // that speaks of the child, or of harm, has to be in harmless_lines.txt, where someone has read it.
 // A line that speaks of both is refused, whoever has read it.
 import ./excuses
-import ./helpers { floor_words }
-import ./messages
+import ./helpers { floor_messages, floor_words }
 import ./replies
 import ./sections
 import ./stages { Stage }
@@ -212,5 +211,5 @@ test "a house that's after someone isn't petty" {
 }
 
 test "the floor never speaks of the child, and is after nobody" {
-  expect messages.all().filter(message => not is_petty(message.words)) == []
+  expect floor_messages().filter(message => not is_petty(message.words)) == []
 }

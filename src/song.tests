@@ -1,4 +1,4 @@
-import ./helpers { floor_words }
+import ./helpers { floor_messages, floor_words }
 import ./messages
 
 // The composer never goes back on a choice. So each creak needs more replies than the creaks before
@@ -10,7 +10,7 @@ test "no run of choices uses up the replies, in any message" {
   }
 
   var short_of = Set<(Text, Stage)>()
-  for message in messages.all() {
+  for message in floor_messages() {
     var earlier = List<List<Text>>()
     for step, creak in message.words {
       need = (creak, stages.at_step(step, message.words.size))
@@ -25,7 +25,7 @@ test "no run of choices uses up the replies, in any message" {
 }
 
 test "every creak has enough excuses for the longest hall" {
-  longest = messages.all().map(message => message.words.size).max() else panic("no messages")
+  longest = floor_messages().map(message => message.words.size).max() else panic("no messages")
   stage = each(Stage.all)
   for creak in floor_words() {
     expect excuses.choices(creak, stage, "pipes").count(excuse => not excuse.is_tailored())

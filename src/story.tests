@@ -1,3 +1,4 @@
+import ./helpers { floor_messages }
 import ./patterns
 import ./stages { Stage }
 import ./verse
@@ -94,7 +95,7 @@ test "a message that comes round again is sung differently" {
 }
 
 test "the narrator has enough lines for each stage of every hall" {
-  for step_count in Set.of(messages.all().map(message => message.words.size)) {
+  for step_count in Set.of(floor_messages().map(message => message.words.size)) {
     hall = List.filled_by(step_count, step => stages.at_step(step, step_count))
     for stage in hall {
       needed = hall.count(other => other == stage)

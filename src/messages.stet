@@ -46,6 +46,11 @@ fn fill_in(book: Sections, phrases: Sections) -> List<Message> {
   filled
 }
 
+// Returns the messages of this kind, which has to be one that names a belonging.
+pub fn about(belonging: Str, grievance: Str) -> List<Message> {
+  fill_in(forms.filter((heading, _) => heading == grievance), with_only(belonging))
+}
+
 // Returns the ways that the house can give the belonging back. These aren't in the deck.
 pub fn returns_of(belonging: Str) -> List<Message> { fill_in(return_forms, with_only(belonging)) }
 

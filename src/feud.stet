@@ -1,0 +1,73 @@
+// A feud goes by weeks of seven nights, each week about one belonging. This says what the floor may
+// say on each night, and chooses it.
+import random { Rng }
+import ./messages { Message }
+
+pub const nights_in_week = 7
+
+// The kinds of message for nights 1 to 6. On night 7, the house gives the belonging back.
+const grievances: List<Text> = ["theft", "taunt", "ransom", "borrowing", "rent", "defection"]
+
+// A message, and where it belongs in a feud. `night` counts from 1.
+pub data Move { night: Int, belonging: Text, message: Message }
+
+// Every move, by its sentence. They're shuffled so that neighboring diaries don't open alike.
+const moves: Map<Text, Move> = shuffled_moves()
+
+fn shuffled_moves() -> Map<Text, Move> {
+  var cards = List<Move>()
+  for belonging in messages.belongings {
+    week = grievances.map(grievance => messages.about(belonging, grievance))
+      + [messages.returns_of(belonging)]
+    for index, choices in week {
+      for message in choices { cards.push(Move { night: index + 1, belonging, message }) }
+    }
+  }
+
+  var rng = random.new(0)
+  rng.shuffle(edit cards)
+  shuffled = Map.of(cards, move => (move.message.sentence(), move))
+  if shuffled.size != cards.size { panic("a sentence has two places in a feud") }
+  shuffled
+}
+
+const thefts: List<Move> = moves.values().filter(move => move.night == 1)
+
+// Returns a heading such as "Week 1, Night 2", for the night that follows this many others.
+pub fn heading(nights_before: Size) -> Text {
+  "Week {nights_before / nights_in_week + 1}, Night {nights_before % nights_in_week + 1}"
+}
+
+// Returns none unless the floor could say this on the night after the past ones.
+pub fn read_move(past: [Move], sentence: Str) -> Move? {
+  move = try moves.get(sentence)
+  if can_follow(past, move) { move } else { none }
+}
+
+fn can_follow(past: [Move], move: Move) -> Bool {
+  nights_done = past.size % nights_in_week
+  move.night == nights_done + 1
+    and (nights_done == 0 or move.belonging == past[past.size - 1].belonging)
+}
+
+// Chooses what the floor says next, in the diary with this number.
+pub fn next_move(number: Int, past: [Move], edit rng: Rng) -> Move {
+  if past.is_empty() { return thefts[number.floor_mod(thefts.size)] }
+
+  belonging = if past.size % nights_in_week == 0 {
+    longest_left_alone(past, edit rng)
+  } else {
+    past[past.size - 1].belonging
+  }
+
+  choices = moves.values().filter(move => move.belonging == belonging and can_follow(past, move))
+  rng.choice(choices) else panic("the house has nothing to say about {belonging}")
+}
+
+// A belonging that the feud has never had comes before any that it has.
+fn longest_left_alone(past: [Move], edit rng: Rng) -> Text {
+  var candidates = messages.belongings
+  rng.shuffle(edit candidates)
+  candidates.min_by(belonging => past.find_last_where(move => move.belonging == belonging) else -1)
+    else panic("there's nothing to take")
+}

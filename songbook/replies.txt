@@ -8,6 +8,7 @@ cozy:
 
   and there's nobody here but yourself and your bear.
   and the moon is just combing her long silver hair.
+  and the tortoise has nodded off next to the hare.
 
   and the sandman is coming with buckets of sand.
   and the dark is a quilt that's pulled over the land.
@@ -32,6 +33,7 @@ cozy:
 
   and the ducklings are washed and the bunnies are fed.
   and there's nothing but dreams for your warm little head.
+  and the butter is softly asleep on the bread.
 
   and the moon's in her nightgown, afloat on the sea.
   and the sparrows are snug in the crook of their tree.
@@ -58,12 +60,15 @@ cozy:
 
   and the wren has pulled up all the sides of her nest.
   and the sun's in pajamas, way off in the west.
+  and the hedgehog is snug in his warm winter vest.
 
   and the pantry is dreaming of sugar and spice.
   and the penguins are tucked into blankets of ice.
+  and the cheese has been kissed and tucked in by the mice.
 
   and the goat on the mountain has tucked in her kid.
   and the ocean is rocking a small, sleepy squid.
+  and the mole has turned in, as his grandfather did.
 
   and the sheep are all snoozing on top of the hill.
   and the moon's put her elbows up onto the sill.
@@ -113,6 +118,7 @@ cozy:
   and that's only some moonlight laid out on the floor.
   and the mittens are cuddled in pairs in their drawer.
   and it's bedtime for apples, right down to the core.
+  and the sheep have lain down and stopped keeping the score.
 
   and the fern has dozed off in its little brown pot.
   and the puppy's asleep in his favorite spot.
@@ -138,6 +144,7 @@ cozy:
   and each lamb on the hill is asleep by its mother.
   and the owl has stopped hooting and tucked in his brother.
   and the stars go to bed, dear, one after another.
+  and the spoons are all spooning, one next to another.
 
   and the stars are all nodding their heads up above.
   and the night is as soft as the down on a dove.
@@ -154,6 +161,8 @@ strained:
   and I'm certain we've always had that extra stair.
   and the dolls on the shelf are just having a stare.
   and it's only the house letting out some old air.
+  and that's only the armchair, dear, growing some hair.
+  and it's restful for tables to hang in midair.
 
   and that's only a glove, with, I hope, dear, no hand.
   and the rug's crawling off, which is just as I planned.
@@ -166,6 +175,10 @@ strained:
   and that thump was the cat, or at least it's a cat.
   and the hat stand is only just tipping its hat.
   and the walls like to lean in at night for a chat.
+  and the thing that just winked is the new welcome mat.
+  and it's not what I'd call, strictly speaking, a rat.
+  and my shadow's gone on, but they sometimes do that.
+  and the tongs and the poker are having a spat.
 
   and the clocks are all stopping because it's so late.
   and it's good for a painting to slowly rotate.
@@ -182,11 +195,18 @@ strained:
   and that's only the rake walking home to the shed.
   and let's think about something like bunnies instead.
   and it's perfectly normal, or so I have read.
+  and that statue has always been turning its head.
+  and the toaster's out prowling, but only for bread.
+  and that's only the quilt climbing back into bed.
+  and the vacuum just purrs when it's recently fed.
 
   and that click was the lock trying on a new key.
   and that draft has a hand, and it's patting my knee.
   and the chairs moved themselves, so we got that for free.
   and the coats are all nodding because they agree.
+  and whoever that is, they are making the tea.
+  and that's only the sideboard recalling its tree.
+  and the bathtub has feet, so it's off to the sea.
 
   and a carpet, my love, is expected to creep.
   and it's probably talking, poor thing, in its sleep.
@@ -201,6 +221,10 @@ strained:
 
   and a ceiling will ripple a bit now and then.
   and we've passed the same lamp, for a treat, once again.
+  and that egg on the stairs must imply there's a hen.
+  and the coats only look like a line of tall men.
+  and the couch is just taking a rug to its den.
+  and the walls will stop humming. They haven't said when.
 
   and that's only warm air telling jokes in the vent.
   and I'm sure that it's kindly, whatever it meant.
@@ -209,13 +233,24 @@ strained:
   and whoever just coughed is most likely a guest.
   and the shirts on the landing are just getting dressed.
   and it's only a drill, dear, it's only a test.
+  and the hall has turned round, as it likes to face west.
+  and the socks on the ceiling are building a nest.
 
   and that's only some large and articulate mice.
   and it isn't a pattern unless it comes twice.
   and a house that takes interest in people is nice.
+  and it's homey when banisters glitter with ice.
+  and that rattle is only the beams playing dice.
+  and the chanting downstairs is just how one cooks rice.
 
   and the teapot is only just lifting its lid.
   and the bookcase was always right there. It just slid.
+  and the ink on the stairs doesn't prove there's a squid.
+  and the wardrobe's not gone, it just saw me and hid.
+  and the gentleman under the stairs is just Sid.
+  and that screech was the ottoman doing a skid.
+  and the lamp glows unplugged, as it lives off the grid.
+  and that coat with its arm up is placing a bid.
 
   and it's good for the skin, this mysterious chill.
   and the voice in the vent is a plumber named Phil.
@@ -227,6 +262,11 @@ strained:
 
   and that slithering sound is a coat and its zipper.
   and that slap is a walrus adjusting its flipper.
+  and that smell in the vent is a wandering kipper.
+  and that snip in the hedge is a self-employed clipper.
+  and those coins from the ceiling? The house is a tipper.
+  and that foghorn is only the bathtub's new skipper.
+  and the portrait of Grandpa is looking more chipper.
 
   and all hallways breathe in and breathe out just a bit.
   and that's only a chair finding somewhere to sit.
@@ -238,6 +278,7 @@ strained:
   and the laugh in the laundry is just your Aunt Liz.
   and it's fun when the light bulbs all flicker and fizz.
   and that's only a saucer, and saucers do whiz.
+  and that shadow's not mine, so it's probably his.
 
   and there's no one at all living down there below.
   and a hallway, like you, needs some evenings to grow.
@@ -245,21 +286,33 @@ strained:
 
   and it's natural, sweetheart, for slippers to float.
   and that's only the chimney, dear, clearing its throat.
+  and that puddle is only the start of a moat.
+  and the chairs in that circle are taking a vote.
+  and the thing that just hugged me was only a coat.
+  and those words on the wall are just something it wrote.
 
   and it's manners, my darling, that make the walls knock.
   and fourteen is a thing you can hear from a clock.
   and that chair is a rocker, so, well, it would rock.
   and that's only the key going round in the lock.
+  and the cuckoo's just having a break from its clock.
+  and that lady in white is a hovering frock.
+  and the pillows fly south every year in a flock.
 
   and the portraits have turned to get more of the view.
   and that's only the wind, which has learned to say boo.
   and it's all in a book, so it has to be true.
   and those footsteps are mine, and the other ones too.
   and the wallpaper's peeling to air out its glue.
+  and that's only a cough from the chap up the flue.
+  and all decent old wallpaper oozes some goo.
 
   and the thing in the attic's a sort of raccoon.
   and that face at the window's a passing balloon.
   and that moan is the neighbor, who plays the bassoon.
+  and that's only the landing's own personal moon.
+  and the rain in the closet's a minor monsoon.
+  and the curtains are prone, at their age, to a swoon.
 
   and that thin, hairy stranger is only the mop.
   and the stairs have just grown a spare stair at the top.
@@ -282,6 +335,9 @@ strained:
   and it's normal to notice a pulse in a rug.
   and the radio often plays on with no plug.
   and that lurch was the staircase attempting a shrug.
+  and the walls leaning in are just after a hug.
+  and that voice like a bishop is only a slug.
+  and the thing with the antlers is likely a bug.
 
   and that's only the, you know, the thingummy, uh.
   and the clock's running backward. Well, look at that. Huh.
@@ -296,9 +352,17 @@ strained:
   and that isn't a ghost, it's a sheet and its brother.
   and the dresser is only out seeing its mother.
   and if that one won't do, I can think of another.
+  and the door's had a door, and is now a proud mother.
+  and the man in the portrait's been joined by his brother.
 
   and that wave from the shelf was just one friendly glove.
   and the sofa is only rehearsing its shove.
+  and that's only some bowling, one story above.
+  and that thing with eight legs is a rare sort of dove.
+  and the mop and the bucket are simply in love.
+  and that wall's a bit new, but it moves with a shove.
+  and it isn't a moan, just a cousin thereof.
+  and the butler we haven't got just called me guv.
 
   and the keyhole has something, that's all, in its eye.
   and a wall, now and then, likes to let out a sigh.
@@ -324,6 +388,8 @@ threadbare:
   and I've run out of reasons, my lamb, and that's that.
   and I miss the old days when a floor just lay flat.
   and I think I would like to go live with the cat.
+  and I'm pricing a cave. We can share with the bat.
+  and the agent and I will be having a chat.
 
   and we're moving, my pumpkin, to some other state.
   and I'm great, little bunny. I'm doing just great.
@@ -336,15 +402,20 @@ threadbare:
   and it's fine, it's okay, it's okay, it's okay.
   and I'm not, as a rule, dear, a person to pray.
   and there's always your grandma's, if she'll let us stay.
+  and I've seen a nice barn, and it's not far away.
 
   and that's joy on my face, though it looks just like dread.
   and tomorrow we're all moving into the shed.
   and I'm hanging, my poppet, by one cozy thread.
+  and I once had a thought, and it lived in my head.
+  and I could have bought llamas, my darling, instead.
 
   and I know about noises. I have a degree.
   and I've not been to sleep since last Tuesday at three.
   and the house, I now notice, had no guarantee.
   and if anyone asks, you heard nothing from me.
+  and we're changing our names and we're going to sea.
+  and if anyone's after a hallway, it's free.
 
   and I see now, my dove, why the house was so cheap.
   and I'll just tuck you in and go off for a weep.
@@ -361,6 +432,7 @@ threadbare:
   and I'm shutting my eyes and I'm counting to ten.
   and so hush-a-bye, hush-a-bye, help us, amen.
   and I'm calling some large and professional men.
+  and I'm calm, I am still, I am horribly Zen.
 
   and how nice it would be, love, to live in a tent.
   and the next floor we have will be solid cement.
@@ -377,6 +449,7 @@ threadbare:
   and the house is for sale, and I'll take any bid.
   and I'm thinking of starting again in Madrid.
   and I'm new at this, darling, so work with me, kid.
+  and they said, "Get a survey." I don't think we did.
 
   and I'd like certain planks to recall I've a drill.
   and whoever is talking can help with the bill.
@@ -385,13 +458,19 @@ threadbare:
   and I know that these stories are wearing quite thin.
   and I'm fighting a floor, and the floor, dear, may win.
   and the drink that this grown-up has earned is a gin.
+  and I can't feel my face, so I hope it's a grin.
+  and our next little house will be made out of tin.
 
   and I'm twitching because I am feeling so chipper.
   and the ship is just fine, says your whimpering skipper.
+  and I'm coming apart like a dollar-store zipper.
+  and I've now got the poise and the brains of a kipper.
 
   and I love you, my treasure, and also I quit.
   and I've come to the end of my very last wit.
   and I'm lying, my angel, but only a bit.
+  and the year after next, I am planning to sit.
+  and I'm serving this floor, in the morning, a writ.
 
   and it's fashion, my love, that has turned my hair white.
   and a floor cannot really do things out of spite.
@@ -408,10 +487,13 @@ threadbare:
   and I'm writing this hallway a very stiff note.
   and the answer, I've just now decided, is: goat.
   and there isn't a hall if you live on a boat.
+  and I've rung about tile, and I'm getting a quote.
+  and I move that we move, and the floor has no vote.
 
   and I'm humming, my sweet, from contentment, not shock.
   and there's lots of nice houses for sale on this block.
   and I'm fine, I just thought I would stand here and rock.
+  and we're leaving at dawn, with the key in the lock.
 
   and between you and me, love, I haven't a clue.
   and I hear that it's lovely this month in Peru.
@@ -422,6 +504,8 @@ threadbare:
   and I haven't sat down since the middle of June.
   and I'm weeping because it's a beautiful tune.
   and the priest says he can't fit us in until noon.
+  and my wits have gone off in a hot-air balloon.
+  and I'm told that there aren't any floors on the moon.
 
   and I'm asking the building politely to stop.
   and if anyone's got a nice tent, I will swap.
@@ -443,6 +527,8 @@ threadbare:
   and I don't see why lumber should sound quite so smug.
   and there's wine in the kitchen. I won't need a mug.
   and I'll answer all questions from here with a shrug.
+  and I'm buying the thickest available rug.
+  and I'm fine, but I wouldn't say no to a hug.
 
   and the reason is simple. The reason is... uh.
   and it's, well, it's a, sort of a, kind of a, uh.
@@ -451,10 +537,12 @@ threadbare:
   and it's taking my all, dear, to tiptoe, not run.
   and of further ideas, my dove, I have none.
   and I think, on the whole, that the hallway has won.
+  and the books all agree that these years are such fun.
 
   and it's lucky you're here, or I'd probably cuss.
   and at six in the morning, my love, there's a bus.
   and that's something the bank and myself will discuss.
+  and the listing said "character," like it's a plus.
 
   and I'm thirty-six, darling, and I want my mother.
   and I'm done with this house, dear. We're buying another.
@@ -462,6 +550,10 @@ threadbare:
 
   and I'm making this up as I go, little love.
   and I'm open to any advice from above.
+  and it's mice, or it's ghosts, or it's all the above.
+  and we'll sleep in the car, dear, if push comes to shove.
+  and I offered a truce, and the floor kept the dove.
+  and I blame it on sleep, or the absence thereof.
 
   and it's only the grown-up who's going to cry.
   and I beg you, my precious, to never ask why.

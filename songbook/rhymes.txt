@@ -4,13 +4,13 @@
 ack:
   back crack pack quack rack shack snack track
 air:
-  air bear care chair fair hair prayer spare stair=stare there wear
+  air=midair bear care chair fair hair=hare prayer spare stair=stare there wear
 and:
   and band=banned demand expand grand hand land planned sand understand
 ast:
   aghast fast last mast past vast
 at:
-  at bat cat chat flat hat mat that
+  at bat cat chat flat hat mat rat spat that
 ate:
   ate debate gate great hate late plate rate rotate state
 av:
@@ -28,23 +28,23 @@ eet:
 eez:
   bees breeze cheese knees overseas please sneeze trees wheeze
 en:
-  again amen=men den hen pen ten then when
+  again amen=men den hen pen ten then when zen
 ent:
   cement=meant content=tent lent rent scent vent went
 est:
   best dressed guest nest possessed request rest test vest west
 ice:
-  advice ice mice nice price rice spice suffice twice
+  advice dice ice mice nice price rice spice suffice twice
 id:
-  bid did hid kid lid madrid slid squid
+  bid did grid hid kid lid madrid sid skid slid squid
 ill:
   bill chill drill hill mill nil phil sill spill still until will
 in:
   bin chin gin grin in thin tin violin win
 ipper:
-  chipper dipper flipper kipper skipper slipper zipper
+  chipper clipper dipper flipper kipper skipper slipper tipper zipper
 it:
-  admit=submit bit fit it knit lit quit sit wit
+  admit=submit bit fit it knit lit quit sit wit writ
 ite:
   kite light=polite night=tonight quite right spite tight white
 iz:
@@ -52,24 +52,24 @@ iz:
 o:
   below=hello glow go grow know=no owe row slow so
 oat:
-  boat coat float goat note remote throat vote
+  boat coat float goat moat note quote remote throat vote wrote
 ock:
-  block clock dock flock knock lock rock shock sock
+  block clock dock flock frock knock lock rock shock sock
 oo:
-  blue boo clue coo dew=do glue moo new=knew peru shoe sue to=too=two true view who you zoo
+  blue boo clue coo dew=do flue glue goo moo new=knew peru shoe sue to=too=two true view who you zoo
 oon:
-  balloon bassoon=soon cocoon=raccoon june moon noon spoon tune
+  balloon bassoon=monsoon=soon cocoon=raccoon june moon noon spoon swoon tune
 op:
   cop drop hop mop plop shop stop swap top
 or:
-  anymore=more before=for=four core=decor door drawer floor ignore or roar shore snore sore store
-  war=wore your
+  anymore=more before=for=four core=decor door drawer floor ignore or roar score shore snore sore
+  store war=wore your
 ot:
   forgot=got hot knot=not lot plot pot spot trot yacht
 out:
   about doubt grout out shout spout trout
 ug:
-  bug hug mug plug rug shrug smug
+  bug hug mug plug rug shrug slug smug
 uh:
   duh huh=uh-huh the uh=nuh-uh
 un:
@@ -79,6 +79,6 @@ us:
 uther:
   another brother mother other
 uv:
-  above dove glove love of shove
+  above dove glove guv love of=thereof shove
 y:
   by=goodbye cry eye lie pie sigh sky why

@@ -1,3 +1,8 @@
+import ./excuses
+import ./helpers { floor_words }
+import ./replies
+import ./stages { Stage }
+
 fn play(number: Int, night_count: Size) -> List<Move> {
   var past = List<Move>(), rng = random.new(number)
   for _ in 0..night_count { past.push(next_move(number, past, edit rng)) }
@@ -81,4 +86,76 @@ test "consecutive diaries open on every theft before any comes round again" {
 test "the house uses all its ways of giving a thing back" {
   ways = Set.of(List.filled_by(60, number => play(number, 7)[6].message.grievance))
   expect ways.size == messages.returns_of("OTHER SOCK").size
+}
+
+// A word of a message, and the stage of the hall where it's creaked.
+type Creak = (Text, Stage)
+
+fn creaks_of(message: Message) -> List<Creak> {
+  words = message.words
+  List.filled_by(words.size, step => (words[step], stages.at_step(step, words.size)))
+}
+
+// Gives each creak of each move to `check`, with the creaks before it that night, and the creaks of
+// each message that could have been said on each earlier night of that week.
+fn for_every_creak(check: fn(Creak, [Creak], [List<List<Creak>>])) {
+  for _, about_one in moves.values().group_by(move => move.belonging) {
+    week = List.filled_by(
+      nights_in_week,
+      index => about_one
+        .filter(move => move.night == index + 1)
+        .map(move => creaks_of(move.message)),
+    )
+    for index, choices in week {
+      for hall in choices {
+        for step, creak in hall { check(creak, hall[..step], week[..index]) }
+      }
+    }
+  }
+}
+
+// Counts the rivals on nights that go as badly as they can.
+fn most_rivals(nights: [List<List<Creak>>], is_rival: fn(Creak) -> Bool) -> Int {
+  nights.sum(choices => choices.map(hall => hall.count(is_rival)).max() else panic("no message"))
+}
+
+// The parent never goes back on a choice. So each creak needs more replies than all the week's
+// creaks before it could have used up.
+test "no run of choices uses up the replies, in any week" {
+  set_time_limit(120s)
+  var on_hand = Map<Creak, Set<Text>>(), short_of = Set<Creak>()
+  for word in floor_words() {
+    for stage in Stage.all {
+      on_hand[(word, stage)] = Set.of(replies.choices(word, stage))
+    }
+  }
+
+  for_every_creak((creak, tonight, earlier_nights) => {
+    lines = on_hand.get(creak) else panic("not a floor word")
+    rivals = Set.of(on_hand.filter((_, theirs) => theirs.has_any(lines)).keys())
+    used = tonight.count(other => rivals.has(other))
+      + most_rivals(earlier_nights, other => rivals.has(other))
+    if lines.size <= used { short_of.add(creak) }
+  })
+
+  expect short_of.keys() == []
+}
+
+// Tonight's excuses are spent for every creak, and an earlier night's only for its own.
+test "no run of choices uses up the excuses, in any week" {
+  var on_hand = Map<Creak, Size>(), short_of = Set<Creak>()
+  for word in floor_words() {
+    for stage in Stage.all {
+      on_hand[(word, stage)] = excuses.choices(word, stage, "pipes").size
+    }
+  }
+
+  for_every_creak((creak, tonight, earlier_nights) => {
+    count = on_hand.get(creak) else panic("not a floor word")
+    used = tonight.count(other => other.1 == creak.1)
+      + most_rivals(earlier_nights, other => other == creak)
+    if count <= used { short_of.add(creak) }
+  })
+
+  expect short_of.keys() == []
 }

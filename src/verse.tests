@@ -80,7 +80,7 @@ const spellings: Map<Text, Text> = Map.of_pairs([
   ("un", "un one won"),
   ("us", "us uss"),
   ("uther", "other"),
-  ("uv", "ove of"),
+  ("uv", "ove of uv"),
   ("y", "y ye ie igh"),
 ])
 
@@ -138,8 +138,8 @@ test "every word has as many stress marks as its spelling has syllables" {
 
 // These were counted by hand.
 const oddly_spelled = """
-  baseboard being beyond buying didn't doing drawer evening evenings everything's forecast going
-  have-nots ideas interest isn't likely lions lovely lying mysterious politely quiet radio saying
-  seeing sincerely somebody somebody's something sometime sometimes somewhere tiptoeing trying
-  violin wasn't whoever
+  aren't baseboard being beyond buying didn't doesn't doing drawer evening evenings every
+  everything's forecast going have-nots hedgehog ideas interest isn't likely lions lovely lying
+  mysterious playing politely quiet radio saying seeing sideboard sincerely somebody somebody's
+  something sometime sometimes somewhere tiptoeing trying violin wasn't whoever wouldn't
   """

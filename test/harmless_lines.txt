@@ -35,6 +35,7 @@ replies.txt:
   and a hallway, like you, needs some evenings to grow.
   and fourteen is a thing you can hear from a clock.
   and that's only the, you know, the thingummy, uh.
+  and the mop and the bucket are simply in love.
   and when you have a mortgage, you'll quite understand.
   and I'm owed, after this, a large glass of cab sav.
   and there's always your grandma's, if she'll let us stay.

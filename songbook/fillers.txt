@@ -15,3 +15,8 @@ dear:
 
 darling:
   [darling|sweetheart|pumpkin|poppet|dumpling|treasure|angel|button]
+
+# No excuse names these, but some replies have them. They're listed so that a line in a diary is
+# still known if one is swapped for another.
+other pet name:
+  [sweet|dove|bunny|lambkin|precious]

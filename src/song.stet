@@ -2,6 +2,7 @@
 import random { Rng }
 import ./couplets { Couplet }
 import ./excuses
+import ./heard { Heard }
 import ./replies
 import ./stages { Stage }
 
@@ -11,7 +12,8 @@ const tailored_chance = 0.7
 // Remembers what has been sung, so that nothing is sung twice.
 type Parent { scapegoat: Text, used: Set<Text> = Set() }
 
-pub fn compose(creaks: [Text], edit rng: Rng) -> List<Couplet> {
+// Takes the lines of the week's earlier nights, and only sings one again if it has nothing else.
+pub fn compose(creaks: [Text], heard: Heard, edit rng: Rng) -> List<Couplet> {
   claim is_lullaby_for(result, creaks)
 
   scapegoat = rng.choice(excuses.scapegoats) else panic("there's nothing to blame")
@@ -30,8 +32,8 @@ pub fn compose(creaks: [Text], edit rng: Rng) -> List<Couplet> {
     invariant repeats_no_line(song)
 
     stage = stages.at_step(step, creaks.size)
-    excuse = parent.next_excuse(creak, stage, edit rng)
-    reply = parent.next_reply(creak, stage, edit rng)
+    excuse = parent.next_excuse(creak, stage, heard, edit rng)
+    reply = parent.next_reply(creak, stage, heard, edit rng)
     song.push(Couplet.of(creak, excuse, reply) else panic("not a couplet: {excuse} / {reply}"))
   }
 
@@ -66,15 +68,18 @@ spec fn suits_step(couplet: Couplet, step: Size, step_count: Size, scapegoat: St
 }
 
 // Two patterns could share a wording, so the line is remembered as well as its pattern.
-fn Parent.next_excuse(edit self, creak: Str, stage: Stage, edit rng: Rng) -> Text {
+fn Parent.next_excuse(edit self, creak: Str, stage: Stage, heard: Heard, edit rng: Rng) -> Text {
   claim excuses.is_of_stage(result, creak, stage, @scapegoat) and @scapegoat == old @scapegoat
   claim is_newly_used(result, old @used, @used)
 
-  fresh = excuses.choices(creak, stage, @scapegoat).filter(
+  unused = excuses.choices(creak, stage, @scapegoat).filter(
     excuse => not @used.has(excuse.pattern) and not excuse.wordings.any(line => @used.has(line))
   )
-  wants_tailored = fresh.any(excuse => excuse.is_tailored()) and rng.chance(tailored_chance)
-  chosen = rng.choice(fresh.filter(excuse => excuse.is_tailored() == wants_tailored))
+  fresh = unused.filter(excuse => not excuse.wordings.any(line => heard.has(line)))
+  best = if fresh.is_empty() { unused } else { fresh }
+  wants_tailored = best.any(excuse => excuse.is_tailored())
+    and (rng.chance(tailored_chance) or best.all(excuse => excuse.is_tailored()))
+  chosen = rng.choice(best.filter(excuse => excuse.is_tailored() == wants_tailored))
     else panic("out of excuses for {creak}")
   line = rng.choice(chosen.wordings) else panic("an excuse has no wording")
   @used.add(chosen.pattern)
@@ -82,12 +87,14 @@ fn Parent.next_excuse(edit self, creak: Str, stage: Stage, edit rng: Rng) -> Tex
   line
 }
 
-fn Parent.next_reply(edit self, creak: Str, stage: Stage, edit rng: Rng) -> Text {
+fn Parent.next_reply(edit self, creak: Str, stage: Stage, heard: Heard, edit rng: Rng) -> Text {
   claim replies.is_of_stage(result, stage) and @scapegoat == old @scapegoat
   claim is_newly_used(result, old @used, @used)
 
-  fresh = replies.choices(creak, stage).filter(line => not @used.has(line))
-  chosen = rng.choice(fresh) else panic("out of rhymes for {creak}")
+  unused = replies.choices(creak, stage).filter(line => not @used.has(line))
+  fresh = unused.filter(line => not heard.has(line))
+  chosen = rng.choice(if fresh.is_empty() { unused } else { fresh })
+    else panic("out of rhymes for {creak}")
   @used.add(chosen)
   chosen
 }

@@ -1,6 +1,7 @@
 // Tells a night's walk as pages of text, with one page for each press of Enter.
 import random { Rng }
 import ./couplets { Couplet }
+import ./heard { Heard }
 import ./messages { Message }
 import ./sections { Sections }
 import ./song
@@ -27,7 +28,7 @@ pub fn pages(seed: Int) -> List<Text> uses nothing {
 
   message = messages.for_seed(seed)
   var rng = random.new(seed)
-  lullaby = song.compose(message.words, edit rng)
+  lullaby = song.compose(message.words, Heard.of([]), edit rng)
   var narrator = Narrator { rng }
   var all: List<Text> = [narrator.opening_page(seed, lullaby.size)]
   for step, couplet in lullaby {

@@ -37,8 +37,10 @@ fn read_sounds() -> Map<Text, Sound> {
 
 const punctuation = ascii_set(",.:;!?\"")
 
+pub fn without_punctuation(word: Str) -> Str { word.trim_chars(punctuation) }
+
 // Returns a line's words in the case that they're written in, without punctuation.
-pub fn words(line: Str) -> List<Text> { line.words().map(word => "{word.trim_chars(punctuation)}") }
+pub fn words(line: Str) -> List<Text> { line.words().map(word => "{without_punctuation(word)}") }
 
 // Returns none if the line has no words.
 pub fn last_word(line: Str) -> Text? { words(line).last() }

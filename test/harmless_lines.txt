@@ -62,6 +62,7 @@ replies.txt:
 fillers.txt:
   [dear|love|pet|lamb]
   [darling|sweetheart|pumpkin|poppet|dumpling|treasure|angel|button]
+  [sweet|dove|bunny|lambkin|precious]
 
 narration.txt:
   It is ten past three, and the child has finally gone heavy on your shoulder.

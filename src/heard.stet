@@ -1,0 +1,36 @@
+// The lines that were sung on the week's earlier nights. Lines that differ only in pet name or
+// scapegoat count as the same.
+import ./patterns
+import ./sections { Sections }
+import ./verse
+
+pub type Heard { outlines: Set<Text> }
+
+pub fn Heard.of(lines: [Text]) -> Heard {
+  Heard { outlines: Set.of(lines.map(line => outline(line))) }
+}
+
+pub fn Heard.has(self, line: Str) -> Bool {
+  not @outlines.is_empty() and @outlines.has(outline(line))
+}
+
+const fillers: Sections = sections.load("fillers.txt")
+const scapegoats: Set<Text> = Set.of(patterns.expand("<them>", fillers))
+const pet_names: Set<Text> = Set.of(patterns.expand("[<dear>|<darling>|<other pet name>]", fillers))
+
+// Returns the line with the same pet name and scapegoat as every other. A creak is in capitals, so
+// LOVE isn't taken for a pet name.
+fn outline(line: Str) -> Text {
+  line.words()
+    .map(written => {
+      word = verse.without_punctuation(written)
+      if pet_names.has(word) {
+        written.replace(word, "dear")
+      } else if scapegoats.has(word) {
+        written.replace(word, "pipes")
+      } else {
+        "{written}"
+      }
+    })
+    .join(" ")
+}

@@ -1,0 +1,42 @@
+import ./excuses
+import ./helpers { floor_words }
+import ./stages { Stage }
+
+test "another pet name or scapegoat doesn't make another line" {
+  heard = Heard.of([
+    "That's only the pipes, dear, they often say YOUR,",
+    "It's the owls, or a ghost, or the owls. Who cares? OTHER,",
+    "  and I'm humming, my angel, from contentment, not shock. ",
+  ])
+
+  expect heard.has("That's only the geese, lamb, they often say YOUR,")
+  expect heard.has("It's the moths, or a ghost, or the moths. Who cares? OTHER,")
+  expect heard.has("and I'm humming, my sweet, from contentment, not shock.")
+}
+
+test "another creak makes another line, even if it's spelled like a pet name" {
+  heard = Heard.of(["That's only the pipes, dear, they often say LOVE,"])
+  expect not heard.has("That's only the pipes, dear, they often say {each("SOCK", "DEAR")},")
+}
+
+// The tests that a week can't run out count each excuse and reply as one line.
+test "an excuse is one line however it's worded, and no other excuse is that line" {
+  set_time_limit(120s)
+  var pattern_by_outline = Map<Text, Text>()
+  for creak in floor_words() {
+    var outline_by_pattern = Map<Text, Text>()
+    for stage in Stage.all {
+      for excuse in excuses.scapegoats.flat_map(blamed => excuses.choices(creak, stage, blamed)) {
+        for line in excuse.wordings.map(wording => outline(wording)) {
+          expect outline_by_pattern.get_or_insert(excuse.pattern, line) == line
+          expect pattern_by_outline.get_or_insert(line, excuse.pattern) == excuse.pattern
+        }
+      }
+    }
+  }
+}
+
+test "no two replies count as the same line" {
+  replies = sections.load("replies.txt").values().flat_map(lines => lines)
+  expect Heard.of(replies).outlines.size == replies.size
+}

@@ -1,0 +1,71 @@
+// The diary of a feud, as plain text: a title, and then a paragraph for each night.
+import ./feud { Move }
+
+pub type Diary {
+  pub readonly number: Int,
+  pub readonly moves: List<Move> = [],           // One for each night that's written.
+  pub readonly sung_this_week: List<Text> = [],  // This is empty once night 7 is written.
+}
+
+pub fn Diary.new(number: Int) -> Diary { Diary { number } }
+
+pub data NotADiary { line_number: Int, expected: Text }
+
+const before_the_number = "LULLABY WITH FLOORBOARDS, No. "
+
+pub fn parse(text: Str) -> Diary {
+  paragraphs = text.lines().split_where(line => line.is_empty())
+  number = read_title(paragraphs[0].first() else "")
+    else fail NotADiary { line_number: 1, expected: "a title like {before_the_number}7" }
+  if paragraphs[0].size > 1 { fail NotADiary { line_number: 2, expected: "an empty line" } }
+
+  var diary = Diary { number }, line_number = 3
+  for night in paragraphs[1..] {
+    if night.is_empty() {
+      fail NotADiary { line_number: line_number - 1, expected: "a night after this empty line" }
+    }
+
+    diary.read_night(night, line_number)
+    line_number += night.size + 1
+  }
+
+  diary
+}
+
+fn read_title(line: Str) -> Int? {
+  number = try (try line.strip_prefix(before_the_number)).to_int()
+  if line == "{before_the_number}{number}" { number } else { none }
+}
+
+// `line_number` is where the night starts in the file.
+fn Diary.read_night(edit self, lines: [Str], line_number: Int) {
+  heading = feud.heading(@moves.size)
+  if lines.first() != heading {
+    fail NotADiary { line_number, expected: "the heading {heading}" }
+  }
+
+  last = lines.size - 1
+  move = feud.read_move(@moves, lines[last]) else fail NotADiary {
+    line_number: line_number + last,
+    expected: "a message that fits {heading}",
+  }
+
+  if lines.size != 2 * move.message.words.size + 2 {
+    fail NotADiary { line_number, expected: "two sung lines for each word of {heading}" }
+  }
+
+  @moves.push(move)
+  for line in lines[1..last] { @sung_this_week.push(line) }
+  if move.night == feud.nights_in_week { @sung_this_week.clear() }
+}
+
+// Returns a line for each night, and one that says which comes next.
+pub fn Diary.recap(self) -> List<Text> {
+  var lines = List<Text>()
+  for index, move in @moves {
+    lines.push("{feud.heading(index)}: {move.message.sentence()}")
+  }
+
+  lines.push("Next: {feud.heading(@moves.size)}")
+  lines
+}

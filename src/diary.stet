@@ -1,13 +1,16 @@
 // The diary of a feud, as plain text: a title, and then a paragraph for each night.
+import ./couplets { Couplet }
 import ./feud { Move }
+import ./messages { Message }
 
 pub type Diary {
+  pub readonly text: Text,  // This is kept as it was read, so that writing it back changes nothing.
   pub readonly number: Int,
   pub readonly moves: List<Move> = [],           // One for each night that's written.
   pub readonly sung_this_week: List<Text> = [],  // This is empty once night 7 is written.
 }
 
-pub fn Diary.new(number: Int) -> Diary { Diary { number } }
+pub fn Diary.new(number: Int) -> Diary { Diary { text: "{before_the_number}{number}\n", number } }
 
 pub data NotADiary { line_number: Int, expected: Text }
 
@@ -19,7 +22,7 @@ pub fn parse(text: Str) -> Diary {
     else fail NotADiary { line_number: 1, expected: "a title like {before_the_number}7" }
   if paragraphs[0].size > 1 { fail NotADiary { line_number: 2, expected: "an empty line" } }
 
-  var diary = Diary { number }, line_number = 3
+  var diary = Diary { text, number }, line_number = 3
   for night in paragraphs[1..] {
     if night.is_empty() {
       fail NotADiary { line_number: line_number - 1, expected: "a night after this empty line" }
@@ -57,6 +60,13 @@ fn Diary.read_night(edit self, lines: [Str], line_number: Int) {
   @moves.push(move)
   for line in lines[1..last] { @sung_this_week.push(line) }
   if move.night == feud.nights_in_week { @sung_this_week.clear() }
+}
+
+// Returns the diary's text with one more night at its end.
+pub fn Diary.with_night(self, lullaby: [Couplet], message: Message) -> Text {
+  line_end = if @text.ends_with("\n") { "" } else { "\n" }
+  sung = lullaby.map(couplet => "{couplet.excuse}\n{couplet.reply}\n").join("")
+  "{@text}{line_end}\n{feud.heading(@moves.size)}\n{sung}{message.sentence()}\n"
 }
 
 // Returns a line for each night, and one that says which comes next.

@@ -17,20 +17,23 @@ pub fn pages(seed: Int) -> List<Text> uses nothing {
   // parent sings the lullaby's couplet for it. At the crib, the child says those words and no
   // others.
   spec said = messages.for_seed(seed)
-  claim result.size == said.words.size + 2
-  claim is_opening_page(result[0], seed, said.words.size)
   claim any sung: List<Couplet> {
     song.is_lullaby_for(sung, said.words)
-      and every step, couplet in sung { is_step_page(result[step + 1], couplet, step, sung.size) }
+      and is_telling(result, "LULLABY WITH FLOORBOARDS, No. {seed}", sung, said)
   }
-
-  claim is_crib_page(result[result.size - 1], said.sentence(), said.grievance)
 
   message = messages.for_seed(seed)
   var rng = random.new(seed)
   lullaby = song.compose(message.words, Heard.of([]), edit rng)
+  tell("LULLABY WITH FLOORBOARDS, No. {seed}", lullaby, message, rng)
+}
+
+// Returns the pages of any night. `top` is the title, with any line that goes directly below it.
+pub fn tell(top: Str, lullaby: [Couplet], message: Message, take rng: Rng) -> List<Text> {
+  claim is_telling(result, top, lullaby, message)
+
   var narrator = Narrator { rng }
-  var all: List<Text> = [narrator.opening_page(seed, lullaby.size)]
+  var all: List<Text> = [narrator.opening_page(top, lullaby.size)]
   for step, couplet in lullaby {
     invariant all.size == step + 1
 
@@ -48,11 +51,11 @@ pub fn pages(seed: Int) -> List<Text> uses nothing {
 
 type Narrator { rng: Rng, used: Set<Text> = Set() }
 
-fn Narrator.opening_page(edit self, seed: Int, step_count: Size) -> Text {
-  claim is_opening_page(result, seed, step_count)
+fn Narrator.opening_page(edit self, top: Str, step_count: Size) -> Text {
+  claim is_opening_page(result, top, step_count)
 
   """
-    LULLABY WITH FLOORBOARDS, No. {seed}
+    {top}
 
     {@fresh_line(narration, "opening")}
     It is {step_count} steps to the crib, and the floor has something to say.
@@ -115,12 +118,19 @@ fn hallway(steps_taken: Size, step_count: Size) -> Text {
 expect hallway(0, 3) == "|@|_|_|_| crib    [Enter: take a step]"
 expect hallway(3, 3) == "|_|_|_|@| crib    [Enter: lay the child down]"
 
+pub spec fn is_telling(told: [Text], top: Str, sung: [Couplet], said: Message) -> Bool {
+  told.size == sung.size + 2
+    and is_opening_page(told[0], top, sung.size)
+    and (every step, couplet in sung { is_step_page(told[step + 1], couplet, step, sung.size) })
+    and is_crib_page(told[told.size - 1], said.sentence(), said.grievance)
+}
+
 // These give each page in full, so that there's no room on it for anything else. They leave open
 // only which line is drawn from under a heading.
-spec fn is_opening_page(page: Str, seed: Int, step_count: Size) -> Bool {
+spec fn is_opening_page(page: Str, top: Str, step_count: Size) -> Bool {
   any opening in sections.listed(narration, "opening") {
     page
-      == "LULLABY WITH FLOORBOARDS, No. {seed}\n\n"
+      == "{top}\n\n"
         + "{opening}\n"
         + "It is {step_count} steps to the crib, and the floor has something to say.\n\n"
         + hall_after(0, step_count)

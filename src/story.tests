@@ -1,11 +1,16 @@
 import ./helpers { floor_messages }
+import ./diary { Diary }
 import ./patterns
 import ./stages { Stage }
+import ./tonight
 import ./verse
 
-// Reads the pages as a player would, and checks every rule that shows on them.
 fn expect_a_good_night(seed: Int) {
-  night = pages(seed)
+  expect_good_pages(pages(seed), messages.for_seed(seed).sentence())
+}
+
+// Reads the pages as a player would, and checks every rule that shows on them.
+fn expect_good_pages(night: [Text], sentence: Str) {
   var creaks = List<Text>(), sung = List<Text>()
   for page in night[1..night.size - 1] {
     ["", _, noise, _, "", excuse, reply, "", _] = page.lines() else panic("an odd page: {page}")
@@ -22,7 +27,7 @@ fn expect_a_good_night(seed: Int) {
   ending = night[night.size - 1].lines()
   expect ending[1].starts_with("You lower the child onto the mattress")
   expect verse.words(ending[4]) == creaks
-  expect ending[4].trim() == messages.for_seed(seed).sentence()
+  expect ending[4].trim() == sentence
   expect ending[6].contains("sleeps soundly")
 
   expect_the_parent_to_wear_down(night[1..night.size - 1])
@@ -68,9 +73,11 @@ const grievance_by_sentence: Map<Text, Text> = read_grievances()
 fn read_grievances() -> Map<Text, Text> {
   things = sections.load("things.txt")
   var grievances = Map<Text, Text>()
-  for grievance, forms in sections.load("messages.txt") {
-    for sentence in forms.flat_map(form => patterns.expand(form, things)) {
-      grievances[sentence] = grievance
+  for file_name in ["messages.txt", "returns.txt"] {
+    for grievance, forms in sections.load(file_name) {
+      for sentence in forms.flat_map(form => patterns.expand(form, things)) {
+        grievances[sentence] = grievance
+      }
     }
   }
 
@@ -78,7 +85,7 @@ fn read_grievances() -> Map<Text, Text> {
 }
 
 fn grievance_of(sentence: Str) -> Text {
-  grievance_by_sentence.get(sentence) else panic("not in messages.txt: {sentence}")
+  grievance_by_sentence.get(sentence) else panic("not in the songbook: {sentence}")
 }
 
 test "every message makes a good night" {
@@ -87,6 +94,16 @@ test "every message makes a good night" {
 }
 
 test "any seed makes a good night" (seed: Int) { expect_a_good_night(seed) }
+
+test "every night of a feud is a good night, through all the belongings" {
+  set_time_limit(120s)
+  var so_far = Diary.new(each(7, Int.min_value()))
+  for _ in 0..7 * (messages.belongings.size + 1) {
+    night = tonight.plan(so_far)
+    expect_good_pages(night.pages, night.diary_after.lines().last() else panic("an empty diary"))
+    so_far = diary.parse(night.diary_after)
+  }
+}
 
 test "the same seed tells the same night" (seed: Int) { expect pages(seed) == pages(seed) }
 

@@ -1,0 +1,26 @@
+// The next night of a feud: what's printed, and what's written down.
+import random
+import ./diary { Diary }
+import ./feud
+import ./heard { Heard }
+import ./song
+import ./story
+
+pub data Night { pages: List<Text>, diary_after: Text }
+
+// With no ports to use, this gives the same night for the same diary.
+pub fn plan(so_far: Diary) -> Night uses nothing {
+  var rng = random.stream(so_far.number, so_far.moves.size)
+  message = feud.next_move(so_far.number, so_far.moves, edit rng).message
+  lullaby = song.compose(message.words, Heard.of(so_far.sung_this_week), edit rng)
+  Night {
+    pages: story.tell(top_lines(so_far), lullaby, message, rng),
+    diary_after: so_far.with_night(lullaby, message),
+  }
+}
+
+fn top_lines(so_far: Diary) -> Text {
+  title = "LULLABY WITH FLOORBOARDS, No. {so_far.number}, {feud.heading(so_far.moves.size)}"
+  last_night = so_far.moves.last() else return title
+  "{title}\nLast night the floor said: {last_night.message.sentence()}"
+}

@@ -1,17 +1,26 @@
 // Lullaby with Floorboards: the floor creaks out a message, and a parent rhymes it away.
 import cli
+import file_changes { Snapshot }
 import io
+import system
+import ./diary { Diary }
 import ./story
+import ./tonight
 
 // Carry a sleeping child down a talkative hallway. Press Enter to take each step.
 data Options {
-  seed: Int?,  // the same number gives the same lullaby (default: a random one)
-}
+  seed: Int?,        // the same number gives the same lullaby (default: a random one)
+  diary: cli.File?,  // play the next night of the feud in FILE, and write it down
+  recap: Bool,       // list what the floor has said in the diary, and play nothing
+} where diary is not none or not recap, "--recap needs --diary"
 
-Options is cli.Cli { seed as "--seed N" }
+Options is cli.Cli { seed as "--seed N", diary as "--diary FILE" }
 
 // A seed that's drawn at random is kept short enough to copy from the title.
 const random_seed_count = 1_000_000
+
+// A new diary gets these permissions, less the umask, as any other text file would.
+const plain_file_mode = 0o666
 
 // Counts the ends of lines and keeps nothing else, so that no line is too long to hold in memory.
 type Keyboard { input: io.Reader, unused_enters: Size = 0 }
@@ -49,10 +58,54 @@ fn walk(pages: [Text]) -> io.Error? {
   failure
 }
 
-fn main() -> u8 {
-  options = cli.read<Options>("lullaby") catch e { return cli.report(e) }
-  seed = options.seed else Random.below(random_seed_count)
-  if walk(story.pages(seed)) is some(failure) { return io.report(1, "lullaby: {failure}") }
+// Returns the exit code.
+fn walk_and_report(pages: [Text]) -> u8 {
+  if walk(pages) is some(failure) { io.report(1, "lullaby: {failure}") } else { 0 }
+}
+
+// Plays the next night, and writes it down if the file is still as it was `found`.
+fn play_next_night(path: Path, found: Snapshot, so_far: Diary) -> u8 {
+  night = tonight.plan(so_far)
+  exit_code = walk_and_report(night.pages)
+
+  // Until the last page is out of the buffer, the child isn't in the crib.
+  if Stdout.flush() is not :done {
+    return io.report(101, "lullaby: output was lost, so tonight isn't in the diary")
+  }
+
+  found.replace_if_unchanged(path, night.diary_after, mode: plain_file_mode) catch e {
+    return io.report(1, "lullaby: couldn't write tonight down: {e}")
+  }
+
+  exit_code
+}
+
+fn use_diary(path: Path, options: Options) -> u8 {
+  found = file_changes.snapshot(path) catch e { return io.report(1, "lullaby: {e}") }
+  so_far = if found.bytes is some(contents) {
+    text = contents.utf8() else return io.report(1, "lullaby: {io.error(path, :not_utf8)}")
+    diary.parse(text) catch e {
+      problem = system.unquoted_line("line {e.line_number}: expected {e.expected}")
+      return io.report(1, "lullaby: {path} isn't a diary: {problem}")
+    }
+  } else if options.recap {
+    return io.report(1, "lullaby: {io.error(path, :missing)}")
+  } else {
+    Diary.new(options.seed else Random.below(random_seed_count))
+  }
+
+  if options.seed is some(seed) and seed != so_far.number {
+    return cli.report(cli.invalid("lullaby", "--seed isn't this diary's number, {so_far.number}"))
+  }
+
+  if not options.recap { return play_next_night(path, found, so_far) }
+  for line in so_far.recap() { Console.print(line) }
 
   0
+}
+
+fn main() -> u8 {
+  options = cli.read<Options>("lullaby") catch e { return cli.report(e) }
+  if options.diary is some(file) { return use_diary(file.path(), options) }
+  walk_and_report(story.pages(options.seed else Random.below(random_seed_count)))
 }

@@ -1,7 +1,12 @@
 // These tests run the real main on a simulated machine.
+import sim
 import system { FakeDisk }
 import tasks
-import server/scenarios { CommandResult, run_command, start_command }
+import server/scenarios {
+  CommandResult, HostProcess, check_all_or_nothing, main_host, read_file, read_file_bytes,
+  run_command, start_command, write_file,
+}
+import ./helpers { sample_diary }
 
 fn with_tool(scene: fn()) { scenarios.run(main, autostart: false, scene) }
 
@@ -96,5 +101,207 @@ test "a seed has to be a whole number" with scenarios {
   with_tool(() => {
     run = run_command("--seed sock")
     expect run.exit_code == 2 and run.stdout == "" and run.stderr.contains("--seed")
+  })
+}
+
+// Starts with a diary of this many nights in hall.txt, or with no file if it's none.
+fn with_diary(night_count: Size?, scene: fn(Text?, tonight.Night)) {
+  before = night_count.map(count => sample_diary(count))
+  night = tonight.plan(if before is some(text) { diary.parse(text) } else { Diary.new(7) })
+  with_tool(() => {
+    if before is some(text) { write_file("hall.txt", text) }
+    scene(before, night)
+  })
+}
+
+// Returns with only the child left to lay down.
+fn walk_to_the_crib(night: tonight.Night) -> HostProcess {
+  process = start_command("--diary hall.txt --seed 7")
+  process.type_text("\n".repeat(night.pages.size - 2))
+  _ = tasks.sleep(1m)
+  expect process.stdout().ends_with("[Enter: lay the child down]\n")
+  process
+}
+
+const week_recap = """
+  Week 1, Night 1: WE HAVE YOUR OTHER SOCK.
+  Week 1, Night 2: YOUR OTHER SOCK IS NOT IN THE BIN.
+  Week 1, Night 3: SWEEP US OR WE EAT YOUR OTHER SOCK.
+  Week 1, Night 4: MAY WE KEEP YOUR OTHER SOCK UNTIL JUNE?
+  Week 1, Night 5: THE RENT IS YOUR OTHER SOCK AND A BUN.
+  Week 1, Night 6: YOUR OTHER SOCK DID NOT LOVE YOU.
+  Week 1, Night 7: YOUR OTHER SOCK IS BACK IN THE DRAWER.
+  """
+
+test "a recap lists the nights, and plays and writes nothing" with scenarios {
+  cases: List<(Text, Text, Text)> = [
+    (sample_diary(2), "", "{week_recap.lines()[..2].join("\n")}\nNext: Week 1, Night 3\n"),
+    (sample_diary(7), "", "{week_recap}\nNext: Week 2, Night 1\n"),
+    (
+      sample_diary(8).replace("No. 7", "No. 12"),
+      "--seed 12",
+      "{week_recap}\nWeek 2, Night 1: WE HID YOUR SPARE KEY.\nNext: Week 2, Night 2\n",
+    ),
+  ]
+
+  with_tool(
+    () => for (text, seed, stdout) in cases {
+      write_file("hall.txt", text)
+      expect run_command("{seed} --diary hall.txt --recap") == CommandResult { stdout }
+      expect read_file("hall.txt") == text
+    }
+  )
+}
+
+test "a recap needs a diary that's there" with scenarios {
+  with_tool(() => {
+    alone = run_command("--recap")
+    expect alone.exit_code == 2 and alone.stdout == "" and alone.stderr.contains("--diary")
+    expect run_command("--diary hall.txt --recap")
+      == CommandResult { exit_code: 1, stderr: "lullaby: \"hall.txt\": no such file or folder\n" }
+
+    expect read_file("hall.txt") is none
+  })
+}
+
+test "a seed that isn't the diary's number is a wrong option" with scenarios {
+  with_diary(1, (before, _) => {
+    run = run_command("--diary hall.txt --seed 8 {each("", "--recap")}")
+    expect run.exit_code == 2 and run.stdout == "" and run.stderr.contains("--seed")
+    expect read_file("hall.txt") == before
+  })
+}
+
+const another_belonging: [u8] = embed "../test/another_belonging.txt"
+
+test "a file that isn't a diary is refused by name, before the walk" with scenarios {
+  last_couplet = "I didn't hear anything, least of all BIN,\n"
+    + "and I'm fighting a floor, and the floor, dear, may win.\n"
+  files: List<List<u8>> = [
+    concat(["milk\nfloor wax\n"]),
+    [],
+    copy another_belonging,
+    concat([sample_diary(2).replace(last_couplet, "")]),
+    concat([sample_diary(1), [0xff]]),
+  ]
+
+  with_tool(
+    () => for contents in files {
+      write_file("hall.txt", contents)
+      run = run_command("--diary hall.txt {each("", "--recap")}")
+      expect run.exit_code == 1 and run.stdout == "" and run.stderr.contains("hall.txt")
+      expect read_file_bytes("hall.txt") == contents
+    }
+  )
+}
+
+test "a diary that can't be read isn't taken for a missing one" with scenarios {
+  with_diary(1, (_, _) => {
+    main_host().edit_disk(disk => disk.denied = ["hall.txt"])
+    expect run_command("--diary hall.txt")
+      == CommandResult { exit_code: 1, stderr: "lullaby: \"hall.txt\": access is denied\n" }
+  })
+}
+
+test "each run plays the next night, and writes it down" with scenarios {
+  with_tool(() => {
+    var so_far = Diary.new(-12)
+    for index in 0..8 {
+      night = tonight.plan(so_far)
+      seed = if index % 2 == 0 { "--seed=-12" } else { "" }
+      expect run_command("--diary hall.txt {seed}", input: "\n".repeat(3 * index))
+        == CommandResult { stdout: printed(night.pages) }
+      expect read_file("hall.txt") == night.diary_after
+      so_far = diary.parse(night.diary_after)
+    }
+  })
+}
+
+test "a new diary with no seed draws its number" with scenarios {
+  with_tool(() => {
+    numbers = List.filled_by(5, index => {
+      stdout = run_command("--diary new{index}").stdout
+      number = diary.parse(read_file("new{index}") else panic("no diary")).number
+      expect stdout == printed(tonight.plan(Diary.new(number)).pages)
+      number
+    })
+
+    expect Set.of(numbers).size > 1
+  })
+}
+
+test "a night is written once the child is in the crib, and not before" with scenarios {
+  with_diary(each(none, 2), (before, night) => {
+    process = walk_to_the_crib(night)
+    expect read_file("hall.txt") == before
+    process.type_text("\n")
+    expect process.wait_for_exit(1m) == 0 and read_file("hall.txt") == night.diary_after
+  })
+}
+
+test "Ctrl-C in the hall writes nothing, and nor does output that's lost" with scenarios {
+  with_diary(each(none, 2), (before, night) => {
+    process = walk_to_the_crib(night)
+    is_stopped = each(true, false)
+    if is_stopped {
+      process.signal(:int)
+    } else {
+      process.close_output()
+      process.type_text("\n")
+    }
+
+    expect process.wait_for_exit(1m) == if is_stopped { 130 } else { 141 }
+    expect read_file("hall.txt") == before
+  })
+}
+
+test "a diary that changes during the walk is left alone" with scenarios {
+  with_diary(each(none, 2), (_, night) => {
+    process = walk_to_the_crib(night)
+    changed = each(sample_diary(2).replace("flea", "FLEA"), "")
+    write_file("hall.txt", changed)
+    process.type_text("\n")
+    expect process.wait_for_exit(1m) == 1 and process.stdout() == printed(night.pages)
+    expect process.stderr().contains("hall.txt") and process.stderr().contains("changed")
+    expect read_file("hall.txt") == changed
+  })
+}
+
+test "a full disk is reported once the walk is over, and the diary is left alone" with scenarios {
+  with_diary(each(none, 2), (before, night) => {
+    main_host().edit_disk(disk => disk.free_bytes = 10)
+    run = run_command("--diary hall.txt --seed 7")
+    expect run.exit_code == 1 and run.stdout == printed(night.pages)
+    expect run.stderr.contains("hall.txt") and read_file("hall.txt") == before
+  })
+}
+
+test "whatever fails, the diary has the whole night or none of it" with scenarios {
+  set_time_limit(120s)
+  with_diary(each(none, 2), (_, _) => check_all_or_nothing("--diary hall.txt --seed 7"))
+}
+
+test "of two walks at once, each that exits with 0 has its own night in the diary" with scenarios {
+  set_time_limit(120s)
+  with_diary(each(none, 2), (_, night) => {
+    operation = each(1..=40)
+    (first, meanwhile) = sim.pause_at_file_operation(
+      operation,
+      1m,
+      () => run_command("--diary hall.txt --seed 7"),
+      _ => run_command("--diary hall.txt --seed 7"),
+    )
+
+    if operation == 40 { expect meanwhile is none }  // So no operation was left out.
+    second = meanwhile else return
+    next = tonight.plan(diary.parse(night.diary_after))
+    heard = [first, second].map(run => (run.exit_code, run.stdout)).sorted()
+    if heard[1].0 == 0 {
+      expect heard == [(0, printed(night.pages)), (0, printed(next.pages))]
+      expect read_file("hall.txt") == next.diary_after
+    } else {
+      expect heard == [(0, printed(night.pages)), (1, printed(night.pages))]
+      expect read_file("hall.txt") == night.diary_after
+    }
   })
 }

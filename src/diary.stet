@@ -17,6 +17,8 @@ pub data NotADiary { line_number: Int, expected: Text }
 const before_the_number = "LULLABY WITH FLOORBOARDS, No. "
 
 pub fn parse(text: Str) -> Diary {
+  claim if succeeds { result.text == text }
+
   paragraphs = text.lines().split_where(line => line.is_empty())
   number = read_title(paragraphs[0].first() else "")
     else fail NotADiary { line_number: 1, expected: "a title like {before_the_number}7" }
@@ -64,6 +66,13 @@ fn Diary.read_night(edit self, lines: [Str], line_number: Int) {
 
 // Returns the diary's text with one more night at its end.
 pub fn Diary.with_night(self, lullaby: [Couplet], message: Message) -> Text {
+  claim result.starts_with(@text)
+  claim result.ends_with(
+    "\n{feud.heading(@moves.size)}\n".bytes
+      + lullaby.flat_map(couplet => "{couplet.excuse}\n{couplet.reply}\n".bytes)
+      + "{message.sentence()}\n".bytes
+  )
+
   line_end = if @text.ends_with("\n") { "" } else { "\n" }
   sung = lullaby.map(couplet => "{couplet.excuse}\n{couplet.reply}\n").join("")
   "{@text}{line_end}\n{feud.heading(@moves.size)}\n{sung}{message.sentence()}\n"

@@ -31,8 +31,6 @@ fn shuffled_moves() -> Map<Text, Move> {
   shuffled
 }
 
-const thefts: List<Move> = moves.values().filter(move => move.night == 1)
-
 // Returns a heading such as "Week 1, Night 2", for the night that follows this many others.
 pub fn heading(nights_before: Size) -> Text {
   "Week {nights_before / nights_in_week + 1}, Night {nights_before % nights_in_week + 1}"
@@ -40,8 +38,17 @@ pub fn heading(nights_before: Size) -> Text {
 
 // Returns none unless the floor could say this on the night after the past ones.
 pub fn read_move(past: [Move], sentence: Str) -> Move? {
+  claim result
+    == if moves.get(sentence) is some(move) and is_in_turn(past, move) { some(move) } else { none }
+
   move = try moves.get(sentence)
   if can_follow(past, move) { move } else { none }
+}
+
+// The move is for the next night of the week, and only night 1 may change the belonging.
+pub spec fn is_in_turn(past: [Move], move: Move) -> Bool {
+  move.night == past.size % 7 + 1
+    and (move.night == 1 or (past.last() is some(last) and last.belonging == move.belonging))
 }
 
 fn can_follow(past: [Move], move: Move) -> Bool {
@@ -52,7 +59,13 @@ fn can_follow(past: [Move], move: Move) -> Bool {
 
 // Chooses what the floor says next, in the diary with this number.
 pub fn next_move(number: Int, past: [Move], edit rng: Rng) -> Move {
-  if past.is_empty() { return thefts[number.floor_mod(thefts.size)] }
+  claim is_in_turn(past, result) and moves.values().has(result)
+  claim if past.size % 7 == 0 { has_waited_its_turn(past, result.belonging) }
+
+  if past.is_empty() {
+    thefts = moves.values().filter(move => move.night == 1)
+    return thefts[number.floor_mod(thefts.size)]
+  }
 
   belonging = if past.size % nights_in_week == 0 {
     longest_left_alone(past, edit rng)
@@ -66,8 +79,37 @@ pub fn next_move(number: Int, past: [Move], edit rng: Rng) -> Move {
 
 // A belonging that the feud has never had comes before any that it has.
 fn longest_left_alone(past: [Move], edit rng: Rng) -> Text {
+  claim has_waited_its_turn(past, result)
+
   var candidates = messages.belongings
   rng.shuffle(edit candidates)
-  candidates.min_by(belonging => past.find_last_where(move => move.belonging == belonging) else -1)
+  chosen = candidates.min_by(belonging => last_night_about(past, belonging))
     else panic("there's nothing to take")
+  prove every other in messages.belongings { candidates.has(other) }
+  prove every other in messages.belongings {
+    last_night_about(past, chosen) <= last_night_about(past, other)
+  }
+
+  chosen
+}
+
+// Returns an index in `past`, or -1 for a belonging that the feud has never had.
+fn last_night_about(past: [Move], belonging: Str) -> Int {
+  claim result == -1 or (0 <= result < past.size and past[result].belonging == belonging)
+  claim every index, move in past {
+    if move.belonging == belonging { index <= result }
+  }
+
+  past.find_last_where(move => move.belonging == belonging) else -1
+}
+
+// Every other belonging has had a night since this one last did, if it ever has.
+spec fn has_waited_its_turn(past: [Move], belonging: Str) -> Bool {
+  every index, move in past {
+    if move.belonging == belonging {
+      every other in messages.belongings {
+        any later in index..past.size { past[later].belonging == other }
+      }
+    }
+  }
 }

@@ -65,6 +65,16 @@ fn walk_and_report(pages: [Text]) -> u8 {
 
 // Plays the next night, and writes it down if the file is still as it was `found`.
 fn play_next_night(path: Path, found: Snapshot, so_far: Diary) -> u8 {
+  claim never uses files except [files.read, Snapshot.replace_if_unchanged]
+  claim before Snapshot.replace_if_unchanged(was, to, written, _) {
+    was == found and to == path and any tonight.plan returned night {
+      written == night.diary_after.bytes and any walk(pages) returned _ { pages == night.pages }
+    }
+  }
+
+  claim before Snapshot.replace_if_unchanged(_, _, _, _) { last Stdout.flush returned :done }
+  claim if result == 0 { Snapshot.replace_if_unchanged returned _ }
+
   night = tonight.plan(so_far)
   exit_code = walk_and_report(night.pages)
 
@@ -81,6 +91,14 @@ fn play_next_night(path: Path, found: Snapshot, so_far: Diary) -> u8 {
 }
 
 fn use_diary(path: Path, options: Options) -> u8 {
+  claim if options.recap { play_next_night never called }
+  claim never uses files except [file_changes.snapshot, play_next_night]
+
+  // Nothing that the file had is lost or changed.
+  claim before Snapshot.replace_if_unchanged(was, _, written, _) {
+    if was.bytes is some(had) { written.starts_with(had) }
+  }
+
   found = file_changes.snapshot(path) catch e { return io.report(1, "lullaby: {e}") }
   so_far = if found.bytes is some(contents) {
     text = contents.utf8() else return io.report(1, "lullaby: {io.error(path, :not_utf8)}")
@@ -105,6 +123,8 @@ fn use_diary(path: Path, options: Options) -> u8 {
 }
 
 fn main() -> u8 {
+  claim never uses files except [io.Reader.next, use_diary]
+
   options = cli.read<Options>("lullaby") catch e { return cli.report(e) }
   if options.diary is some(file) { return use_diary(file.path(), options) }
   walk_and_report(story.pages(options.seed else Random.below(random_seed_count)))

@@ -72,6 +72,14 @@ fn Parent.next_excuse(edit self, creak: Str, stage: Stage, heard: Heard, edit rn
   claim excuses.is_of_stage(result, creak, stage, @scapegoat) and @scapegoat == old @scapegoat
   claim is_newly_used(result, old @used, @used)
 
+  // A line from earlier in the week comes back only if every excuse has been heard or used.
+  claim if heard.has(result) {
+    every excuse in excuses.choices(creak, stage, @scapegoat) {
+      (old @used).has(excuse.pattern)
+        or any line in excuse.wordings { heard.has(line) or (old @used).has(line) }
+    }
+  }
+
   unused = excuses.choices(creak, stage, @scapegoat).filter(
     excuse => not @used.has(excuse.pattern) and not excuse.wordings.any(line => @used.has(line))
   )
@@ -90,6 +98,9 @@ fn Parent.next_excuse(edit self, creak: Str, stage: Stage, heard: Heard, edit rn
 fn Parent.next_reply(edit self, creak: Str, stage: Stage, heard: Heard, edit rng: Rng) -> Text {
   claim replies.is_of_stage(result, stage) and @scapegoat == old @scapegoat
   claim is_newly_used(result, old @used, @used)
+  claim if heard.has(result) {
+    every line in replies.choices(creak, stage) { heard.has(line) or (old @used).has(line) }
+  }
 
   unused = replies.choices(creak, stage).filter(line => not @used.has(line))
   fresh = unused.filter(line => not heard.has(line))

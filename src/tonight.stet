@@ -1,5 +1,6 @@
 // The next night of a feud: what's printed, and what's written down.
 import random
+import ./couplets { Couplet }
 import ./diary { Diary }
 import ./feud
 import ./heard { Heard }
@@ -10,6 +11,18 @@ pub data Night { pages: List<Text>, diary_after: Text }
 
 // With no ports to use, this gives the same night for the same diary.
 pub fn plan(so_far: Diary) -> Night uses nothing {
+  // The pages and the diary have the same couplets, for the same message.
+  claim any move: feud.Move {
+    any sung: List<Couplet> {
+      feud.is_in_turn(so_far.moves, move)
+        and song.is_lullaby_for(sung, move.message.words)
+        and story.is_telling(result.pages, top_lines(so_far), sung, move.message)
+        and result.diary_after == so_far.with_night(sung, move.message)
+    }
+  }
+
+  claim result.diary_after.starts_with(so_far.text)
+
   var rng = random.stream(so_far.number, so_far.moves.size)
   message = feud.next_move(so_far.number, so_far.moves, edit rng).message
   lullaby = song.compose(message.words, Heard.of(so_far.sung_this_week), edit rng)

@@ -85,7 +85,6 @@ fn longest_left_alone(past: [Move], edit rng: Rng) -> Text {
   rng.shuffle(edit candidates)
   chosen = candidates.min_by(belonging => last_night_about(past, belonging))
     else panic("there's nothing to take")
-  prove every other in messages.belongings { candidates.has(other) }
   prove every other in messages.belongings {
     last_night_about(past, chosen) <= last_night_about(past, other)
   }

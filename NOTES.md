@@ -6,6 +6,9 @@
   its line number. The alternative is to skip such lines.
 - A night is written "only once the child is in the crib". If the output is lost, nobody heard that,
   so the night isn't written, and is played again next time. The alternative is to write it anyway.
+- An earlier night's line may come back where a diary edited by hand "leaves no fresh line". That's
+  judged at each step, so an earlier step tonight may have taken the last one. The alternative is to
+  plan the whole night around what's left.
 
 ## Rules that must always hold
 1. Every couplet rhymes, and never by singing the same sound twice.
@@ -39,7 +42,7 @@
 - If the output can't be written, the program says so and exits with 101. If it's a closed pipe, it
   exits quietly with 141.
 - A wrong option exits with 2, before the walk starts.
-- Editing the songbook may change which lullaby a seed gives.
+- Editing the songbook may change which lullaby a seed or a diary gives.
 
 ## Other rules of a feud
 - Night 7's messages are only heard in a feud. Each way of giving a thing back has its own closing

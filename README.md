@@ -24,9 +24,34 @@ order, and you learn what the house wants. It is never anything important.
 
 Any line counts as a step. If the input ends (Ctrl-D), you walk the rest of the way by yourself.
 
+## Keeping up a feud
+
+    tmp/main --diary hall.txt          # play the next night, and write it down
+    tmp/main --diary hall.txt --recap  # what the floor has said so far
+
+With a diary, the house spends a week on one of your belongings: a theft, a taunt, a ransom, a
+borrowing, the rent and a defection. On night 7 it gives the thing back, ungraciously, and the next
+week it takes another. No line is sung twice in a week, even with another pet name or scapegoat.
+
+A missing file begins a diary, numbered by `--seed` or at random. It's plain text, to keep and read
+aloud:
+
+    LULLABY WITH FLOORBOARDS, No. 7
+
+    Week 1, Night 1
+    Lie still, little angel, the geese just said WE,
+    and the dog is asleep, and so, too, is his flea.
+    ...
+    WE STILL HAVE YOUR SPARE LID.
+
+You may reword its sung lines, so long as there are two for each word. A file that can't be read, or
+isn't a diary, is refused before the walk, with exit 1. A night is written once the child is in the
+crib, so Ctrl-C in the hall writes nothing. If the diary can't be written, or has changed since the
+walk began, it's left alone, and the program says why and exits with 1.
+
 ## How sure it is
 
-**Proved, for every seed whose night is composed without a panic:**
+**Proved, for every night that's composed without a panic, with a diary or without:**
 - There's one step for each word of the message, in order. Its page shows the floor creaking that
   word, and the parent's couplet for it. At the crib, the child says those words and no others.
 - A page has nothing on it but its fixed words, those, and lines from the right headings of the
@@ -35,12 +60,24 @@ Any line counts as a step. If the input ends (Ctrl-D), you walk the rest of the 
 - The hall's stages never go back. The first step is cozy, and in a hall of three steps or more the
   last is threadbare. Each step's narration, excuse and reply come from its own stage.
 - No line is sung twice in a night.
-- Two seeds get different words from the floor, unless they're at least as far apart as there are
-  messages. There are at least 2,000 messages.
+- Without a diary, two seeds get different words from the floor, unless they're at least as far apart
+  as there are messages. There are at least 2,000 messages.
 - Given those pages, the walk never panics, and if it finishes, it has printed them all in order and
   nothing else.
 - The meter check passes a line just when its stresses can make four beats, with two light syllables
   between them.
+
+**Proved of a feud:**
+- The floor's message is one that's filed under the next night of the week, and after night 1, under
+  that week's belonging. The filing is only tested.
+- A new week takes a belonging that the diary has had only if every other has had a night since.
+- Given the week's earlier lines, the parent picks one of them only if every line for that creak and
+  stage has been heard, or tonight has used it or its excuse. Gathering those lines, and telling
+  which count as the same, are only tested.
+- What's saved begins with every byte that was read from the file. It ends with the next heading,
+  the couplets that are on tonight's pages, in order, and tonight's message.
+- It's saved only after the walk has finished and its output has gone out. A night that exits with 0
+  was saved. `--recap` writes no file.
 
 The proofs take the songbook as it's read. Reading its files, filling in its patterns, splitting a
 line into words and looking up their stresses and rhymes are only tested.
@@ -53,15 +90,25 @@ second line rhymes with that, and both fit the meter.
   for the child and a word for harm. Each line of the songbook's verse or narration that has either
   is listed as read in test/harmless_lines.txt. An excuse that suits any creak only quotes it. The
   floor never names the child, and is after nobody.
-- Each of the 2,228 messages has 5 to 12 words, and is a sentence by a small grammar of English
-  that's kept in the tests.
+- Each of the 2,228 messages, and each way of giving a belonging back, has 5 to 12 words, and is a
+  sentence by a small grammar of English that's kept in the tests.
 - No night panics: every line that the parent can sing scans, and no run of choices leaves the parent
   or the narrator without one.
-- A whole night for each message, read as a player would, goes through all three stages and ends
-  with the child asleep. No excuse is made twice in a night, even for different words.
+- A whole night for each seed's message, and for a feud over every belonging, read as a player would,
+  goes through all three stages and ends with the child asleep. No excuse is made twice in a night,
+  even for different words.
 - The program walks the night of the seed that it was given, or else draws one. Each Enter shows one
   page.
 - The walk finishes if the input ends or fails, at any step.
+- In a diary that only the program wrote, no line is sung twice in a week. The tests count the most
+  lines that any week's messages and choices could use up, and find that there's always one more.
+- What's written reads back, and what isn't a diary is refused. A feud's title and last night's
+  message are on its first page. Consecutive diaries open on all 264 thefts before any comes again.
+- A kill, a power cut or a failing disk leaves the diary with the whole night or none of it. One that
+  changed during the walk is left alone, and two walks at once lose no night that was written.
+
+Another program's change can still be lost, if it comes in the instant between the last look at the
+diary and the save.
 
 The safety tests go by lists of words, so a threat that uses none of them would get through.
 
@@ -71,9 +118,12 @@ line that limps, but not every awkward one.
 
 ## Adding to it
 
-All the words are in songbook/, and each file there begins by saying how it's laid out. A new word in
-a verse goes in stresses.txt too, and in rhymes.txt if it ends a line. The tests name any line that
-doesn't scan, and any creak that's short of rhymes. They also name any new line that speaks of the
-child or of harm. If it's harmless, add it to test/harmless_lines.txt. If it could be sung in a
-couplet that speaks of both, reword it. A word whose spelling hides its syllables or its rhyme also
-goes in one of the lists in src/verse.tests.
+All the words are in songbook/, and each file there begins by saying how it's laid out. A new word
+in a verse goes in stresses.txt too, and in rhymes.txt if it ends a line. The tests name any line
+that doesn't scan, and any creak that's short of rhymes for a week. They also name any new line that
+speaks of the child or of harm. If it's harmless, add it to test/harmless_lines.txt. If it could be
+sung in a couplet that speaks of both, reword it. A word whose spelling hides its syllables or its
+rhyme also goes in one of the lists in src/verse.tests.
+
+A diary is checked against the songbook, so removing or rewording a belonging, or a message that a
+feud can use, makes the diaries that have it unreadable. Adding one is safe.

@@ -63,7 +63,7 @@ pub fn next_move(number: Int, past: [Move], edit rng: Rng) -> Move {
   claim if past.size % 7 == 0 { has_waited_its_turn(past, result.belonging) }
 
   if past.is_empty() {
-    thefts = moves.values().filter(move => move.night == 1)
+    thefts = moves.filter_map((_, move) => if move.night == 1 { move } else { none })
     return thefts[number.floor_mod(thefts.size)]
   }
 
@@ -73,7 +73,9 @@ pub fn next_move(number: Int, past: [Move], edit rng: Rng) -> Move {
     past[past.size - 1].belonging
   }
 
-  choices = moves.values().filter(move => move.belonging == belonging and can_follow(past, move))
+  choices = moves.filter_map(
+    (_, move) => if move.belonging == belonging and can_follow(past, move) { move } else { none }
+  )
   rng.choice(choices) else panic("the house has nothing to say about {belonging}")
 }
 

@@ -33,8 +33,9 @@ test "nights are headed by their week and their place in it" {
   expect heading(7) == "Week 2, Night 1" and heading(71) == "Week 11, Night 2"
 }
 
+const deck: List<Message> = messages.all()
+
 test "a week goes through the kinds in order, about one belonging" (number: Int) {
-  deck = messages.all()
   for week in play(number, 14).chunks(7) {
     said = week.map(move => move.message)
     expect said[..6].map(message => message.grievance)
@@ -76,7 +77,7 @@ test "a belonging that came back out of turn waits from its latest week" {
 }
 
 test "consecutive diaries open on every theft before any comes round again" {
-  in_deck = messages.all().filter(message => message.grievance == "theft")
+  in_deck = deck.filter(message => message.grievance == "theft")
   first = each(0, -100, Int.min_value(), Int.max_value() - 1_000)
   openings = List.filled_by(in_deck.size, offset => play(first + offset, 1)[0].message)
   expect Set.of(openings.map(message => message.sentence()))

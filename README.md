@@ -55,7 +55,8 @@ walk began, it's left alone, and the program says why and exits with 1.
 - There's one step for each word of the message, in order. Its page shows the floor creaking that
   word, and the parent's couplet for it. At the crib, the child says those words and no others.
 - A page has nothing on it but its fixed words, those, and lines from the right headings of the
-  songbook. The night's last line is one for what the house wanted.
+  songbook. The night's last line is one for what the house wanted. A feud's title, and last night's
+  message below it, are only tested.
 - The drawn hall shows the steps taken so far, and only its last prompt is to lay the child down.
 - The hall's stages never go back. The first step is cozy, and in a hall of three steps or more the
   last is threadbare. Each step's narration, excuse and reply come from its own stage.
@@ -102,8 +103,8 @@ second line rhymes with that, and both fit the meter.
 - The walk finishes if the input ends or fails, at any step.
 - In a diary that only the program wrote, no line is sung twice in a week. The tests count the most
   lines that any week's messages and choices could use up, and find that there's always one more.
-- What's written reads back, and what isn't a diary is refused. A feud's title and last night's
-  message are on its first page. Consecutive diaries open on all 264 thefts before any comes again.
+- What's written reads back, and what isn't a diary is refused. Consecutive diaries open on all
+  264 thefts before any comes again.
 - A kill, a power cut or a failing disk leaves the diary with the whole night or none of it. One that
   changed during the walk is left alone, and two walks at once lose no night that was written.
 

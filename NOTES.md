@@ -1,14 +1,12 @@
 # Notes
 
 ## Open questions
-- A diary may be edited by hand, but the ticket doesn't say how loosely it may be laid out. CR LF line
-  ends and a missing last newline are accepted. An extra empty line is refused, even at the end, with
-  its line number. The alternative is to skip such lines.
-- A night is written "only once the child is in the crib". If the output is lost, nobody heard that,
-  so the night isn't written, and is played again next time. The alternative is to write it anyway.
-- An earlier night's line may come back where a diary edited by hand "leaves no fresh line". That's
-  judged at each step, so an earlier step tonight may have taken the last one. The alternative is to
-  plan the whole night around what's left.
+- The name is to be sung "wherever" the parent uses a pet name, but three replies end on one: "my
+  sweet.", "little love." and "work with me, kid." There it's the rhyme, so rule 1 wins and the pet
+  name stays. The alternative is to reword those lines, which would change nights without a name.
+- A name is taken on trust, and rule 7 is judged as if it were a pet name. So one that's also a grim
+  word is sung, and a child called Gus or June may hear that word in another sense. The alternative
+  is to refuse a list of names, which the ticket's rule for a name doesn't allow.
 
 ## Rules that must always hold
 1. Every couplet rhymes, and never by singing the same sound twice.
@@ -23,9 +21,12 @@
    program is stopped or its output is lost.
 8. All but rule 5 hold on every night of a feud too. The same diary gives the same next night.
 9. In a diary that only the program wrote, no line is sung twice in a week. Lines that differ only in
-   pet name or scapegoat count as the same.
+   pet name, child's name or scapegoat count as the same.
 10. A night is written just as it was sung, only once the child is in the crib, and is never
     afterwards lost or changed.
+11. A name changes only the pet names that address the child, and the line at the crib where the
+    child sighs. Otherwise the night is the one that would have been played without it, and so are
+    the diary's later nights.
 
 ## Other rules
 - A message has 5 to 12 words, so that's how many steps there are. One more Enter lays the child down.
@@ -41,7 +42,7 @@
 - If the input can't be read, the walk still finishes. Then the program says why, and exits with 1.
 - If the output can't be written, the program says so and exits with 101. If it's a closed pipe, it
   exits quietly with 141.
-- A wrong option exits with 2, before the walk starts.
+- A wrong option exits with 2, before the walk starts. A bad name is one even with `--recap`.
 - Editing the songbook may change which lullaby a seed or a diary gives.
 
 ## Other rules of a feud
@@ -52,7 +53,13 @@
   and may have a belonging again out of turn.
 - The same excuse for another creak is another line, so it may be heard on another night of the week.
 - If a diary edited by hand leaves no fresh line for a creak at that stage of the hall, an earlier
-  night's comes back. One of tonight's never does.
+  night's comes back. One of tonight's never does. That's judged at each step, so an earlier step
+  tonight may have taken the last fresh line.
+- A diary may have CR LF line ends, and may lack its last newline. An extra empty line is refused,
+  even at the end.
+- If the output is lost, the night isn't written, and is played again next time.
+- In a diary's sung line, any word that could be a name counts as one if it stands where the child is
+  addressed, even if it was put there by hand.
 - A file with just the title line is a diary with no nights. An empty file isn't a diary, and nor is
   one that isn't UTF-8.
 - Any line that isn't empty can stand as a sung line. Its spacing doesn't make it another line.

@@ -16,7 +16,7 @@ dear:
 darling:
   [darling|sweetheart|pumpkin|poppet|dumpling|treasure|angel|button]
 
-# No excuse names these, but some replies have them. They're listed so that a line in a diary is
-# still known if one is swapped for another.
+# No excuse names these, but some replies have them. They're listed so that the child's name can be
+# sung in their place, and a line in a diary is still known if one is swapped for another.
 other pet name:
   [sweet|dove|bunny|lambkin|precious]

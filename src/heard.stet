@@ -1,5 +1,6 @@
 // The lines that were sung on the week's earlier nights. Lines that differ only in pet name or
 // scapegoat count as the same.
+import ./names
 import ./patterns
 import ./sections { Sections }
 import ./verse
@@ -16,7 +17,6 @@ pub fn Heard.has(self, line: Str) -> Bool {
 
 const fillers: Sections = sections.load("fillers.txt")
 const scapegoats: Set<Text> = Set.of(patterns.expand("<them>", fillers))
-const pet_names: Set<Text> = Set.of(patterns.expand("[<dear>|<darling>|<other pet name>]", fillers))
 
 // Returns the line with the same pet name and scapegoat as every other. A creak is in capitals, so
 // LOVE isn't taken for a pet name.
@@ -24,7 +24,7 @@ fn outline(line: Str) -> Text {
   line.words()
     .map(written => {
       word = verse.without_punctuation(written)
-      if pet_names.has(word) {
+      if names.pet_names.has(word) {
         written.replace(word, "dear")
       } else if scapegoats.has(word) {
         written.replace(word, "pipes")

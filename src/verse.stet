@@ -39,6 +39,10 @@ const punctuation = ascii_set(",.:;!?\"")
 
 pub fn without_punctuation(word: Str) -> Str { word.trim_chars(punctuation) }
 
+pub fn ends_in_punctuation(word: Str) -> Bool {
+  word.bytes.last() is some(last) and punctuation.has(last)
+}
+
 // Returns a line's words in the case that they're written in, without punctuation.
 pub fn words(line: Str) -> List<Text> { line.words().map(word => "{without_punctuation(word)}") }
 

@@ -1,5 +1,5 @@
-// The lines that were sung on the week's earlier nights. Lines that differ only in pet name or
-// scapegoat count as the same.
+// The lines that were sung on the week's earlier nights. Lines that differ only in pet name,
+// child's name or scapegoat count as the same.
 import ./names
 import ./patterns
 import ./sections { Sections }
@@ -19,18 +19,21 @@ const fillers: Sections = sections.load("fillers.txt")
 const scapegoats: Set<Text> = Set.of(patterns.expand("<them>", fillers))
 
 // Returns the line with the same pet name and scapegoat as every other. A creak is in capitals, so
-// LOVE isn't taken for a pet name.
+// LOVE isn't taken for a pet name. The diary doesn't say whose name was sung, so a name is known by
+// where it stands, and Uncle Gav isn't taken for the child.
 fn outline(line: Str) -> Text {
-  line.words()
-    .map(written => {
-      word = verse.without_punctuation(written)
-      if names.pet_names.has(word) {
-        written.replace(word, "dear")
-      } else if scapegoats.has(word) {
-        written.replace(word, "pipes")
-      } else {
-        "{written}"
-      }
-    })
-    .join(" ")
+  words = line.words().list()
+  outlined = List.filled_by(words.size, place => {
+    written = words[place]
+    word = verse.without_punctuation(written)
+    if names.pet_names.has(word) or (names.is_name(word) and names.is_address(words, place)) {
+      written.replace(word, "dear")
+    } else if scapegoats.has(word) {
+      written.replace(word, "pipes")
+    } else {
+      "{written}"
+    }
+  })
+
+  outlined.join(" ")
 }

@@ -1,5 +1,5 @@
 import ./excuses
-import ./helpers { floor_words }
+import ./helpers { floor_words, lines_of_verse }
 import ./stages { Stage }
 
 test "another pet name or scapegoat doesn't make another line" {
@@ -17,6 +17,31 @@ test "another pet name or scapegoat doesn't make another line" {
 test "another creak makes another line, even if it's spelled like a pet name" {
   heard = Heard.of(["That's only the pipes, dear, they often say LOVE,"])
   expect not heard.has("That's only the pipes, dear, they often say {each("SOCK", "DEAR")},")
+}
+
+test "a child's name doesn't make another line" {
+  heard = Heard.of([
+    "That's only the pipes, Jack, they often say YOUR,",
+    "and I'm great, little Rosie. I'm doing just great.",
+  ])
+
+  expect heard.has("That's only the geese, lamb, they often say YOUR,")
+  expect heard.has("and I'm great, little bunny. I'm doing just great.")
+}
+
+// Most of these names are also words of the songbook.
+test "every line is still known once a name is sung in it" {
+  name: names.Name =
+    each("Jo", "Ro-sie", "Gav", "Bo", "Ted-dy", "The", "My", "Lit-tle", "Love", "Pipes", "Hence")
+  expect lines_of_verse().filter(line => outline(names.sung_to(name, line)) != outline(line)) == []
+}
+
+// So a diary with no names in it is heard as it was before there were any.
+test "no word of the songbook is taken for the child's name" {
+  for line in lines_of_verse() {
+    capitalized = verse.words(line).filter(word => word != word.lower_ascii())
+    expect verse.words(outline(line)).filter(word => word != word.lower_ascii()) == capitalized
+  }
 }
 
 // The tests that a week can't run out count each excuse and reply as one line.

@@ -56,8 +56,10 @@ fn gives_way(words: [Str], place: Size, name: Name) -> Bool {
 }
 
 // Whether the word is set off as a form of address is: after a comma and any "my" or "little", and
-// before more punctuation. The words have their punctuation on.
+// before more punctuation. One that opens a quotation, as in `think, "Well,` isn't.
 pub fn is_address(words: [Str], place: Size) -> Bool {
   before = words[..place].last_where(word => word != "my" and word != "little") else return false
-  before.trim_suffix("\"").ends_with(",") and verse.ends_in_punctuation(words[place])
+  before.trim_suffix("\"").ends_with(",")
+    and not words[place].starts_with("\"")
+    and verse.ends_in_punctuation(words[place])
 }

@@ -2,6 +2,7 @@
 import ./couplets { Couplet }
 import ./feud { Move }
 import ./messages { Message }
+import ./names { Name }
 
 pub type Diary {
   pub readonly text: Text,  // This is kept as it was read, so that writing it back changes nothing.
@@ -65,16 +66,20 @@ fn Diary.read_night(edit self, lines: [Str], line_number: Int) {
 }
 
 // Returns the diary's text with one more night at its end.
-pub fn Diary.with_night(self, lullaby: [Couplet], message: Message) -> Text {
+pub fn Diary.with_night(self, lullaby: [Couplet], message: Message, name: Name?) -> Text {
   claim result.starts_with(@text)
   claim result.ends_with(
     "\n{feud.heading(@moves.size)}\n".bytes
-      + lullaby.flat_map(couplet => "{couplet.excuse}\n{couplet.reply}\n".bytes)
+      + lullaby.flat_map(
+        couplet => "{names.sung_to(name, couplet.excuse)}\n{names.sung_to(name, couplet.reply)}\n".bytes
+      )
       + "{message.sentence()}\n".bytes
   )
 
   line_end = if @text.ends_with("\n") { "" } else { "\n" }
-  sung = lullaby.map(couplet => "{couplet.excuse}\n{couplet.reply}\n").join("")
+  sung = lullaby
+    .map(couplet => "{names.sung_to(name, couplet.excuse)}\n{names.sung_to(name, couplet.reply)}\n")
+    .join("")
   "{@text}{line_end}\n{feud.heading(@moves.size)}\n{sung}{message.sentence()}\n"
 }
 

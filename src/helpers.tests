@@ -48,6 +48,21 @@ pub fn sung_by_hand(name: Str, line: Str) -> Text {
   sung.replace("_", " ")
 }
 
+// The same for pages, or a diary. Prose that isn't the line at the crib stays as it is.
+pub fn named_by_hand(name: Str, text: Str) -> Text {
+  text.split('\n')
+    .map(line => {
+      if line == "The child sighs, and sleeps soundly on." {
+        "{name.replace("-", "")} sighs, and sleeps soundly on."
+      } else if line.ends_with(",") or line.trim().starts_with("and ") {
+        sung_by_hand(name, line)
+      } else {
+        "{line}"
+      }
+    })
+    .join("\n")
+}
+
 const keep_their_pet_names: List<Text> = [
   // These don't address the child.
   "in love",

@@ -4,17 +4,21 @@ import file_changes { Snapshot }
 import io
 import system
 import ./diary { Diary }
+import ./names { Name }
 import ./story
 import ./tonight
 
 // Carry a sleeping child down a talkative hallway. Press Enter to take each step.
 data Options {
   seed: Int?,        // the same number gives the same lullaby (default: a random one)
+  name: Name?,       // sing the child's name, with a hyphen if it has two syllables: Jack, Ro-sie
   diary: cli.File?,  // play the next night of the feud in FILE, and write it down
   recap: Bool,       // list what the floor has said in the diary, and play nothing
 } where diary is not none or not recap, "--recap needs --diary"
 
-Options is cli.Cli { seed as "--seed N", diary as "--diary FILE" }
+Options is cli.Cli {
+  seed as "--seed N", name as "--name NAME", diary as "--diary FILE"
+}
 
 // A seed that's drawn at random is kept short enough to copy from the title.
 const random_seed_count = 1_000_000
@@ -64,7 +68,7 @@ fn walk_and_report(pages: [Text]) -> u8 {
 }
 
 // Plays the next night, and writes it down if the file is still as it was `found`.
-fn play_next_night(path: Path, found: Snapshot, so_far: Diary) -> u8 {
+fn play_next_night(path: Path, found: Snapshot, so_far: Diary, name: Name?) -> u8 {
   claim never uses files except [files.read, Snapshot.replace_if_unchanged]
   claim before Snapshot.replace_if_unchanged(was, to, written, _) {
     was == found and to == path and any tonight.plan returned night {
@@ -75,7 +79,7 @@ fn play_next_night(path: Path, found: Snapshot, so_far: Diary) -> u8 {
   claim before Snapshot.replace_if_unchanged(_, _, _, _) { last Stdout.flush returned :done }
   claim if result == 0 { Snapshot.replace_if_unchanged returned _ }
 
-  night = tonight.plan(so_far)
+  night = tonight.plan(so_far, name)
   exit_code = walk_and_report(night.pages)
 
   // Until the last page is out of the buffer, the child isn't in the crib.
@@ -116,7 +120,7 @@ fn use_diary(path: Path, options: Options) -> u8 {
     return cli.report(cli.invalid("lullaby", "--seed isn't this diary's number, {so_far.number}"))
   }
 
-  if not options.recap { return play_next_night(path, found, so_far) }
+  if not options.recap { return play_next_night(path, found, so_far, options.name) }
   for line in so_far.recap() { Console.print(line) }
 
   0
@@ -127,5 +131,5 @@ fn main() -> u8 {
 
   options = cli.read<Options>("lullaby") catch e { return cli.report(e) }
   if options.diary is some(file) { return use_diary(file.path(), options) }
-  walk_and_report(story.pages(options.seed else Random.below(random_seed_count)))
+  walk_and_report(story.pages(options.seed else Random.below(random_seed_count), options.name))
 }

@@ -305,3 +305,26 @@ test "of two walks at once, each that exits with 0 has its own night in the diar
     }
   })
 }
+
+test "a name is sung tonight only, and the diary gets the lines as they were sung" with scenarios {
+  with_tool(() => {
+    first = tonight.plan(Diary.new(41), "Ro-sie")
+    expect run_command("--diary hall.txt --seed 41 --name Ro-sie")
+      == CommandResult { stdout: printed(first.pages) }
+    expect read_file("hall.txt") == first.diary_after
+    expect first.diary_after.contains("\nand I'm lying, my Rosie, but only a bit.\n")
+
+    second = run_command("--diary hall.txt")
+    expect second.exit_code == 0 and not second.stdout.contains("Rosie")
+    expect second.stdout.contains("\nThe child sighs, and sleeps soundly on.\n")
+  })
+}
+
+test "a bad name is a wrong option, and nothing is played or written" with scenarios {
+  with_diary(1, (before, _) => {
+    others = each("--seed 7", "--diary hall.txt", "--diary hall.txt --recap")
+    run = run_command("{others} {each("--name E-li-za", "--name JACK", "--name=", "--name")}")
+    expect run.exit_code == 2 and run.stdout == "" and run.stderr.contains("--name")
+    expect read_file("hall.txt") == before
+  })
+}

@@ -3,6 +3,7 @@ import random { Rng }
 import ./couplets { Couplet }
 import ./heard { Heard }
 import ./messages { Message }
+import ./names { Name }
 import ./sections { Sections }
 import ./song
 import ./stages
@@ -11,26 +12,32 @@ const narration: Sections = sections.load("narration.txt")
 const aftermaths: Sections = sections.load("aftermaths.txt")
 
 // Returns the opening page, a page for each step, and the page at the crib. With no ports to use,
-// it gives the same pages for the same seed.
-pub fn pages(seed: Int) -> List<Text> uses nothing {
+// it gives the same pages for the same seed and name.
+pub fn pages(seed: Int, name: Name? = none) -> List<Text> uses nothing {
   // There's a page for each word of the message, in order. The floor creaks that word, and the
   // parent sings the lullaby's couplet for it. At the crib, the child says those words and no
   // others.
   spec said = messages.for_seed(seed)
   claim any sung: List<Couplet> {
     song.is_lullaby_for(sung, said.words)
-      and is_telling(result, "LULLABY WITH FLOORBOARDS, No. {seed}", sung, said)
+      and is_telling(result, "LULLABY WITH FLOORBOARDS, No. {seed}", sung, said, name)
   }
 
   message = messages.for_seed(seed)
   var rng = random.new(seed)
   lullaby = song.compose(message.words, Heard.of([]), edit rng)
-  tell("LULLABY WITH FLOORBOARDS, No. {seed}", lullaby, message, rng)
+  tell("LULLABY WITH FLOORBOARDS, No. {seed}", lullaby, message, name, rng)
 }
 
 // Returns the pages of any night. `top` is the title, with any line that goes directly below it.
-pub fn tell(top: Str, lullaby: [Couplet], message: Message, take rng: Rng) -> List<Text> {
-  claim is_telling(result, top, lullaby, message)
+pub fn tell(
+  top: Str,
+  lullaby: [Couplet],
+  message: Message,
+  name: Name?,
+  take rng: Rng,
+) -> List<Text> {
+  claim is_telling(result, top, lullaby, message, name)
 
   var narrator = Narrator { rng }
   var all: List<Text> = [narrator.opening_page(top, lullaby.size)]
@@ -39,13 +46,13 @@ pub fn tell(top: Str, lullaby: [Couplet], message: Message, take rng: Rng) -> Li
 
     // The opening comes first, so a step's page is one further on.
     invariant every done in 0..step {
-      is_step_page(all[done + 1], lullaby[done], done, lullaby.size)
+      is_step_page(all[done + 1], lullaby[done], done, lullaby.size, name)
     }
 
-    all.push(narrator.step_page(couplet, step, lullaby.size))
+    all.push(narrator.step_page(couplet, step, lullaby.size, name))
   }
 
-  all.push(narrator.crib_page(message))
+  all.push(narrator.crib_page(message, name))
   all
 }
 
@@ -64,8 +71,14 @@ fn Narrator.opening_page(edit self, top: Str, step_count: Size) -> Text {
     """
 }
 
-fn Narrator.step_page(edit self, couplet: Couplet, step: Size, step_count: Size) -> Text {
-  claim is_step_page(result, couplet, step, step_count)
+fn Narrator.step_page(
+  edit self,
+  couplet: Couplet,
+  step: Size,
+  step_count: Size,
+  name: Name?,
+) -> Text {
+  claim is_step_page(result, couplet, step, step_count, name)
 
   stage = stages.at_step(step, step_count).name
   sound = @rng.choice(sections.entries(narration, "creak")) else panic("the floor has no voice")
@@ -75,15 +88,15 @@ fn Narrator.step_page(edit self, couplet: Couplet, step: Size, step_count: Size)
     {sound}: {couplet.creak}
     {@fresh_line(narration, "{stage} voice")}
 
-        {couplet.excuse}
-        {couplet.reply}
+        {names.sung_to(name, couplet.excuse)}
+        {names.sung_to(name, couplet.reply)}
 
     {hallway(step + 1, step_count)}
     """
 }
 
-fn Narrator.crib_page(edit self, message: Message) -> Text {
-  claim is_crib_page(result, message.sentence(), message.grievance)
+fn Narrator.crib_page(edit self, message: Message, name: Name?) -> Text {
+  claim is_crib_page(result, message.sentence(), message.grievance, name)
 
   """
 
@@ -92,9 +105,13 @@ fn Narrator.crib_page(edit self, message: Message) -> Text {
 
         {message.sentence()}
 
-    The child sighs, and sleeps soundly on.
+    {sleeper(name)} sighs, and sleeps soundly on.
     {@fresh_line(aftermaths, message.grievance)}
     """
+}
+
+fn sleeper(name: Name?) -> Text {
+  if name is some(given) { names.printed(given) } else { "The child" }
 }
 
 fn Narrator.fresh_line(edit self, file: Sections, heading: Str) -> Text {
@@ -118,11 +135,19 @@ fn hallway(steps_taken: Size, step_count: Size) -> Text {
 expect hallway(0, 3) == "|@|_|_|_| crib    [Enter: take a step]"
 expect hallway(3, 3) == "|_|_|_|@| crib    [Enter: lay the child down]"
 
-pub spec fn is_telling(told: [Text], top: Str, sung: [Couplet], said: Message) -> Bool {
+pub spec fn is_telling(
+  told: [Text],
+  top: Str,
+  sung: [Couplet],
+  said: Message,
+  name: Name?,
+) -> Bool {
   told.size == sung.size + 2
     and is_opening_page(told[0], top, sung.size)
-    and (every step, couplet in sung { is_step_page(told[step + 1], couplet, step, sung.size) })
-    and is_crib_page(told[told.size - 1], said.sentence(), said.grievance)
+    and (every step, couplet in sung {
+      is_step_page(told[step + 1], couplet, step, sung.size, name)
+    })
+    and is_crib_page(told[told.size - 1], said.sentence(), said.grievance, name)
 }
 
 // These give each page in full, so that there's no room on it for anything else. They leave open
@@ -137,7 +162,13 @@ spec fn is_opening_page(page: Str, top: Str, step_count: Size) -> Bool {
   }
 }
 
-spec fn is_step_page(page: Str, couplet: Couplet, step: Size, step_count: Size) -> Bool {
+spec fn is_step_page(
+  page: Str,
+  couplet: Couplet,
+  step: Size,
+  step_count: Size,
+  name: Name?,
+) -> Bool {
   if step >= step_count { return false }
   stage = stages.at_step(step, step_count).name
   any footstep in sections.listed(narration, "{stage} step") {
@@ -145,16 +176,17 @@ spec fn is_step_page(page: Str, couplet: Couplet, step: Size, step_count: Size) 
       any voice in sections.listed(narration, "{stage} voice") {
         page
           == "\n{footstep}\n{sound}: {couplet.creak}\n{voice}\n\n"
-            + "    {couplet.excuse}\n    {couplet.reply}\n\n"
+            + "    {names.sung_to(name, couplet.excuse)}\n    {names.sung_to(name, couplet.reply)}\n\n"
             + hall_after(step + 1, step_count)
       }
     }
   }
 }
 
-spec fn is_crib_page(page: Str, sentence: Str, grievance: Str) -> Bool {
+spec fn is_crib_page(page: Str, sentence: Str, grievance: Str, name: Name?) -> Bool {
   any aftermath in sections.listed(aftermaths, grievance) {
-    page == "{before_the_message}{sentence}\n\nThe child sighs, and sleeps soundly on.\n{aftermath}"
+    page
+      == "{before_the_message}{sentence}\n\n{sleeper(name)} sighs, and sleeps soundly on.\n{aftermath}"
   }
 }
 

@@ -1,4 +1,4 @@
-import ./helpers { floor_messages }
+import ./helpers { floor_messages, named_by_hand }
 import ./diary { Diary }
 import ./patterns
 import ./stages { Stage }
@@ -106,6 +106,11 @@ test "every night of a feud is a good night, through all the belongings" {
 }
 
 test "the same seed tells the same night" (seed: Int) { expect pages(seed) == pages(seed) }
+
+test "a name changes only the pet names and the line at the crib" (seed: Int) {
+  name: Name = each("Jack", "Ro-sie")
+  expect pages(seed, name) == pages(seed).map(page => named_by_hand(name, page))
+}
 
 test "a message that comes round again is sung differently" {
   expect pages(3)[1..] != pages(3 + messages.all().size)[1..]

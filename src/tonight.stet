@@ -4,20 +4,21 @@ import ./couplets { Couplet }
 import ./diary { Diary }
 import ./feud
 import ./heard { Heard }
+import ./names { Name }
 import ./song
 import ./story
 
 pub data Night { pages: List<Text>, diary_after: Text }
 
-// With no ports to use, this gives the same night for the same diary.
-pub fn plan(so_far: Diary) -> Night uses nothing {
-  // The pages and the diary have the same couplets, for the same message.
+// With no ports to use, this gives the same night for the same diary and name.
+pub fn plan(so_far: Diary, name: Name? = none) -> Night uses nothing {
+  // The pages and the diary have the same couplets, for the same message and name.
   claim any move: feud.Move {
     any sung: List<Couplet> {
       feud.is_in_turn(so_far.moves, move)
         and song.is_lullaby_for(sung, move.message.words)
-        and story.is_telling(result.pages, top_lines(so_far), sung, move.message)
-        and result.diary_after == so_far.with_night(sung, move.message)
+        and story.is_telling(result.pages, top_lines(so_far), sung, move.message, name)
+        and result.diary_after == so_far.with_night(sung, move.message, name)
     }
   }
 
@@ -27,8 +28,8 @@ pub fn plan(so_far: Diary) -> Night uses nothing {
   message = feud.next_move(so_far.number, so_far.moves, edit rng).message
   lullaby = song.compose(message.words, Heard.of(so_far.sung_this_week), edit rng)
   Night {
-    pages: story.tell(top_lines(so_far), lullaby, message, rng),
-    diary_after: so_far.with_night(lullaby, message),
+    pages: story.tell(top_lines(so_far), lullaby, message, name, rng),
+    diary_after: so_far.with_night(lullaby, message, name),
   }
 }
 

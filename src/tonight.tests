@@ -1,5 +1,5 @@
 import ./excuses
-import ./helpers { sample_diary }
+import ./helpers { named_by_hand, sample_diary }
 import ./messages
 import ./replies
 
@@ -57,6 +57,26 @@ test "each night is written as it was sung, and has no line from earlier in its 
 test "a week about any belonging has no line twice" {
   set_time_limit(120s)
   expect_good_nights(Diary.new(12).text, 7 * messages.belongings.size)
+}
+
+// The second diary never hears a name, so the test above shows that neither has a line twice.
+test "a feud with names is the one that would have been played without them" {
+  set_time_limit(120s)
+  children: List<Name?> = [some("Jack"), some("Ro-sie"), none, some("Gav"), some("Ted-dy")]
+  var named = Diary.new(12), plain = Diary.new(12)
+  for index in 0..7 * messages.belongings.size {
+    name = children[index % children.size]
+    night = plan(named, name)
+    without = plan(plain)
+    expect night.pages == without.pages.map(page => as_named(name, page))
+    expect night.diary_after == named.text + as_named(name, without.diary_after[plain.text.size..])
+    named = diary.parse(night.diary_after)
+    plain = diary.parse(without.diary_after)
+  }
+}
+
+fn as_named(name: Name?, text: Str) -> Text {
+  if name is some(given) { named_by_hand(given, text) } else { "{text}" }
 }
 
 test "a diary that was written by hand is played on from any night" {

@@ -45,7 +45,8 @@ awk 'NR == 1 { print; next } { week[++count] = $0 } END {
   }
 }' hall.txt > before
 cp before long.txt
-"$PROGRAM" --diary long.txt < /dev/null > night
+"$PROGRAM" --diary long.txt --name Abcdef-ghijkl < /dev/null > night
+grep -q "^Abcdefghijkl sighs" night
 grep -qx 'LULLABY WITH FLOORBOARDS, No. 7, Week 5219, Night 1' night
 head -c "$(wc -c < before)" long.txt | cmp - before
 test "$("$PROGRAM" --diary long.txt --recap | wc -l)" -eq $((5218 * 7 + 2))

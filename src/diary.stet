@@ -70,17 +70,20 @@ pub fn Diary.with_night(self, lullaby: [Couplet], message: Message, name: Name?)
   claim result.starts_with(@text)
   claim result.ends_with(
     "\n{feud.heading(@moves.size)}\n".bytes
-      + lullaby.flat_map(
-        couplet => "{names.sung_to(name, couplet.excuse)}\n{names.sung_to(name, couplet.reply)}\n".bytes
-      )
+      + lullaby.flat_map(couplet => as_sung(couplet, name).bytes)
       + "{message.sentence()}\n".bytes
   )
 
   line_end = if @text.ends_with("\n") { "" } else { "\n" }
-  sung = lullaby
-    .map(couplet => "{names.sung_to(name, couplet.excuse)}\n{names.sung_to(name, couplet.reply)}\n")
-    .join("")
+  sung = lullaby.map(couplet => as_sung(couplet, name)).join("")
   "{@text}{line_end}\n{feud.heading(@moves.size)}\n{sung}{message.sentence()}\n"
+}
+
+fn as_sung(couplet: Couplet, name: Name?) -> Text {
+  claim result
+    == names.sung_to(name, couplet.excuse) + "\n" + names.sung_to(name, couplet.reply) + "\n"
+
+  "{names.sung_to(name, couplet.excuse)}\n{names.sung_to(name, couplet.reply)}\n"
 }
 
 // Returns a line for each night, and one that says which comes next.

@@ -77,6 +77,7 @@ fn play_next_night(path: Path, found: Snapshot, so_far: Diary, name: Name?) -> u
   }
 
   claim before Snapshot.replace_if_unchanged(_, _, _, _) { last Stdout.flush returned :done }
+  claim before tonight.plan(_, given) { given == name }
   claim if result == 0 { Snapshot.replace_if_unchanged returned _ }
 
   night = tonight.plan(so_far, name)

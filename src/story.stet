@@ -184,9 +184,17 @@ spec fn is_step_page(
 }
 
 spec fn is_crib_page(page: Str, sentence: Str, grievance: Str, name: Name?) -> Bool {
+  child = if name is some(given) {
+    given.bytes.filter(byte => byte != '-')
+  } else {
+    "The child".bytes
+  }
+
   any aftermath in sections.listed(aftermaths, grievance) {
     page
-      == "{before_the_message}{sentence}\n\n{sleeper(name)} sighs, and sleeps soundly on.\n{aftermath}"
+      == "{before_the_message}{sentence}\n\n"
+        + child
+        + " sighs, and sleeps soundly on.\n{aftermath}"
   }
 }
 

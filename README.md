@@ -24,6 +24,20 @@ order, and you learn what the house wants. It is never anything important.
 
 Any line counts as a step. If the input ends (Ctrl-D), you walk the rest of the way by yourself.
 
+## Singing the child's name
+
+    tmp/main --name Jack    # That's only the pipes, Jack, they often say YOUR,
+    tmp/main --name Ro-sie  # Lie still, little Rosie, the geese just said WE,
+
+A name without a hyphen is sung as one syllable. A name with one is sung as two, the first the
+stronger, and is printed without it. A name has 2 to 12 letters from A to Z, the first a capital and
+the rest small, and at most one hyphen, between two letters. Anything else is a wrong option. For a
+longer name, or one that's stressed another way, use a short form: Liz or Liz-zie for Elizabeth.
+
+The name is sung wherever the parent calls the child by a pet name with as many syllables, unless
+that pet name is the line's rhyme. It's also in the line at the crib, so every night has it. With
+`--diary`, the lines are written as they were sung, and the next night may have another name, or none.
+
 ## Keeping up a feud
 
     tmp/main --diary hall.txt          # play the next night, and write it down
@@ -31,7 +45,8 @@ Any line counts as a step. If the input ends (Ctrl-D), you walk the rest of the 
 
 With a diary, the house spends a week on one of your belongings: a theft, a taunt, a ransom, a
 borrowing, the rent and a defection. On night 7 it gives the thing back, ungraciously, and the next
-week it takes another. No line is sung twice in a week, even with another pet name or scapegoat.
+week it takes another. No line is sung twice in a week, even with another pet name, child's name or
+scapegoat.
 
 A missing file begins a diary, numbered by `--seed` or at random. It's plain text, to keep and read
 aloud:
@@ -54,19 +69,26 @@ walk began, it's left alone, and the program says why and exits with 1.
 **Proved, for every night that's composed without a panic, with a diary or without:**
 - There's one step for each word of the message, in order. Its page shows the floor creaking that
   word, and the parent's couplet for it. At the crib, the child says those words and no others.
-- A page has nothing on it but its fixed words, those, and lines from the right headings of the
-  songbook. The night's last line is one for what the house wanted. A feud's title, and last night's
-  message below it, are only tested.
+- A page has nothing on it but its fixed words, those, any name, and lines from the right headings of
+  the songbook. The night's last line is one for what the house wanted. A feud's title, and last
+  night's message below it, are only tested.
 - The drawn hall shows the steps taken so far, and only its last prompt is to lay the child down.
 - The hall's stages never go back. The first step is cozy, and in a hall of three steps or more the
   last is threadbare. Each step's narration, excuse and reply come from its own stage.
-- No line is sung twice in a night.
+- No line is chosen twice in a night. That a name never makes two lines the same is only tested.
 - Without a diary, two seeds get different words from the floor, unless they're at least as far apart
   as there are messages. There are at least 2,000 messages.
 - Given those pages, the walk never panics, and if it finishes, it has printed them all in order and
   nothing else.
 - The meter check passes a line just when its stresses can make four beats, with two light syllables
   between them.
+
+**Proved of a name:**
+- The check on a name passes just those that fit the limits above.
+- Without a name, each line is sung as it was chosen. With one, no word is added or lost, and the last
+  word stays. Any word that changes is a listed pet name with the name's stresses, and the name takes
+  its place. Finding the pet names that address the child is only tested.
+- The line at the crib has the name, without its hyphen, in place of "The child".
 
 **Proved of a feud:**
 - The floor's message is one that's filed under the next night of the week, and after night 1, under
@@ -84,7 +106,7 @@ The proofs take the songbook as it's read. Reading its files, filling in its pat
 line into words and looking up their stresses and rhymes are only tested.
 
 **Checked on every run, before anything is printed:** each couplet's first line ends on the creak, its
-second line rhymes with that, and both fit the meter.
+second line rhymes with that, and both fit the meter. This is before any name is put in.
 
 **Only tested:**
 - The child is safe. No line of narration, and no couplet with its creak filled in, has both a word
@@ -98,8 +120,11 @@ second line rhymes with that, and both fit the meter.
 - A whole night for each seed's message, and for a feud over every belonging, read as a player would,
   goes through all three stages and ends with the child asleep. No excuse is made twice in a night,
   even for different words.
-- The program walks the night of the seed that it was given, or else draws one. Each Enter shows one
-  page.
+- The program walks the night of the seed and name that it was given, or else draws a seed. Each
+  Enter shows one page.
+- Each reply and excuse gets the name just where a list that was made by hand says that it should,
+  and still scans. Otherwise a night is the same as without the name, and so are a diary's later
+  nights.
 - The walk finishes if the input ends or fails, at any step.
 - In a diary that only the program wrote, no line is sung twice in a week. The tests count the most
   lines that any week's messages and choices could use up, and find that there's always one more.
@@ -111,7 +136,8 @@ second line rhymes with that, and both fit the meter.
 Another program's change can still be lost, if it comes in the instant between the last look at the
 diary and the save.
 
-The safety tests go by lists of words, so a threat that uses none of them would get through.
+The safety tests go by lists of words, so a threat that uses none of them would get through. They
+don't judge the name that you give.
 
 Stresses and rhymes come from lists that were written by ear, and are tested only against spelling
 and each other. They let most words of one syllable go on or off the beat, so the check catches a
@@ -125,6 +151,10 @@ that doesn't scan, and any creak that's short of rhymes for a week. They also na
 speaks of the child or of harm. If it's harmless, add it to test/harmless_lines.txt. If it could be
 sung in a couplet that speaks of both, reword it. A word whose spelling hides its syllables or its
 rhyme also goes in one of the lists in src/verse.tests.
+
+A new pet name goes in fillers.txt. The child's name replaces it where it's set off by a comma, as in
+"hush, my darling, hush". The tests name any line that uses one in another way. If it should stay as
+it is, add it to the list in src/helpers.tests.
 
 A diary is checked against the songbook, so removing or rewording a belonging, or a message that a
 feud can use, makes the diaries that have it unreadable. Adding one is safe.

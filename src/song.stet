@@ -89,6 +89,10 @@ fn Parent.next_excuse(edit self, creak: Str, stage: Stage, heard: Heard, edit rn
     and (rng.chance(tailored_chance) or best.all(excuse => excuse.is_tailored()))
   chosen = rng.choice(best.filter(excuse => excuse.is_tailored() == wants_tailored))
     else panic("out of excuses for {creak}")
+
+  // Without this step, the proof that the line is of its stage needs the prover's longer search.
+  prove every wording in chosen.wordings { excuses.is_of_stage(wording, creak, stage, @scapegoat) }
+
   line = rng.choice(chosen.wordings) else panic("an excuse has no wording")
   @used.add(chosen.pattern)
   @used.add(line)

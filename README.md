@@ -66,19 +66,21 @@ walk began, it's left alone, and the program says why and exits with 1.
 
 ## How sure it is
 
-**Proved, for every night that's composed without a panic, with a diary or without:**
+**Proved of every night, with a diary or without, so long as composing it doesn't panic:**
 - There's one step for each word of the message, in order. Its page shows the floor creaking that
   word, and the parent's couplet for it. At the crib, the child says those words and no others.
-- A page has nothing on it but its fixed words, those, any name, and lines from the right headings of
-  the songbook. The night's last line is one for what the house wanted. A feud's title, and last
-  night's message below it, are only tested.
+- A page has only its fixed wording, the floor's words, the child's name, and lines from the right
+  headings of the songbook. The night's last line is one for what the house wanted. A feud's title,
+  and last night's message below it, are only tested.
 - The drawn hall shows the steps taken so far, and only its last prompt is to lay the child down.
-- The hall's stages never go back. The first step is cozy, and in a hall of three steps or more the
-  last is threadbare. Each step's narration, excuse and reply come from its own stage.
-- No line is chosen twice in a night. That a name never makes two lines the same is only tested.
+- The hall goes from cozy to strained to threadbare, and never back. The first step is cozy, and in a
+  hall of three steps or more the last is threadbare. Each step's narration and couplet come from its
+  own stage.
+- The parent never picks the very same line twice in a night. That a name never makes two lines the
+  same is only tested. This isn't proved of the narration.
 - Without a diary, two seeds get different words from the floor, unless they're at least as far apart
   as there are messages. There are at least 2,000 messages.
-- Given those pages, the walk never panics, and if it finishes, it has printed them all in order and
+- The walk itself never panics. If it finishes, it has printed all the night's pages, in order, and
   nothing else.
 - The meter check passes a line just when its stresses can make four beats, with two light syllables
   between them.
@@ -90,17 +92,23 @@ walk began, it's left alone, and the program says why and exits with 1.
   its place. Finding the pet names that address the child is only tested.
 - The line at the crib has the name, without its hyphen, in place of "The child".
 
-**Proved of a feud:**
-- The floor's message is one that's filed under the next night of the week, and after night 1, under
-  that week's belonging. The filing is only tested.
-- A new week takes a belonging that the diary has had only if every other has had a night since.
-- Given the week's earlier lines, the parent picks one of them only if every line for that creak and
-  stage has been heard, or tonight has used it or its excuse. Gathering those lines, and telling
-  which count as the same, are only tested.
+**Proved of how a feud's words are chosen:**
+- The house chooses a message that's listed for the next night of the week, and after night 1, for
+  that week's belonging. That the lists are right is only tested.
+- A new week goes back to a belonging only if every other has had a night since.
+- The parent picks a line from earlier in the week only as a last resort: every line for that creak
+  and stage has been heard this week, or tonight has used it or its excuse. Telling which lines count
+  as the same is only tested.
+
+These three are about the choosing alone. It's only tested that the choices are made from your diary's
+earlier nights, and that the chosen message is the one that's played.
+
+**Proved of saving a diary:**
 - What's saved begins with every byte that was read from the file. It ends with the next heading,
   the couplets that are on tonight's pages, in order, and tonight's message.
-- It's saved only after the walk has finished and its output has gone out. A night that exits with 0
-  was saved. `--recap` writes no file.
+- It's saved only after the walk has finished and its output has gone out. `--recap` writes no file.
+- The code that plays a night reports success only if it was saved. That the program's exit code
+  passes this on is only tested.
 
 The proofs take the songbook as it's read. Reading its files, filling in its patterns, splitting a
 line into words and looking up their stresses and rhymes are only tested.

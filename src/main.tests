@@ -306,27 +306,27 @@ test "of two walks at once, each that exits with 0 has its own night in the diar
   })
 }
 
-const named_nights = embed "../test/named/"
+const known_nights = embed "../test/nights/"
 
-fn named_night(file_name: Str) -> CommandResult {
-  (_, contents) = named_nights.first_where(((name, _)) => name == file_name)
-    else panic("test/named has no {file_name}")
+fn known_night(file_name: Str) -> CommandResult {
+  (_, contents) = known_nights.first_where(((name, _)) => name == file_name)
+    else panic("test/nights has no {file_name}")
   CommandResult { stdout: contents.utf8_lossy() }
 }
 
 test "these nights are sung with a name, word for word" with scenarios {
   with_tool(() => {
-    expect run_command("--seed 7 --name Ro-sie") == named_night("7_rosie.txt")
-    expect run_command("--seed 677 --name Jack") == named_night("677_jack.txt")
-    expect run_command("--seed 867 --name Ro-sie") == named_night("867_rosie.txt")
-    expect run_command("--seed 579 --name Bo") == named_night("579_bo.txt")
+    expect run_command("--seed 7 --name Ro-sie") == known_night("7_rosie.txt")
+    expect run_command("--seed 677 --name Jack") == known_night("677_jack.txt")
+    expect run_command("--seed 867 --name Ro-sie") == known_night("867_rosie.txt")
+    expect run_command("--seed 579 --name Bo") == known_night("579_bo.txt")
   })
 }
 
 test "a feud can open with a name, and a name changes nothing in its recap" with scenarios {
   with_tool(() => {
     expect run_command("--diary hall.txt --seed 41 --name Ro-sie")
-      == named_night("diary_41_rosie.txt")
+      == known_night("diary_41_rosie.txt")
 
     written = read_file("hall.txt")
     stdout = "Week 1, Night 1: WE HAVE YOUR SPARE KEY AND WE HATE IT.\nNext: Week 1, Night 2\n"

@@ -357,3 +357,10 @@ test "a bad name is a wrong option, and nothing is played or written" with scena
     expect read_file("hall.txt") == before
   })
 }
+
+test "the parent's nerves hang by a thread, and the child doesn't" with scenarios {
+  with_tool(() => {
+    expect run_command("--seed 31 --name Ro-sie") == known_night("31_rosie.txt")
+    expect run_command("--seed 53") == known_night("53.txt")
+  })
+}

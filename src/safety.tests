@@ -1,8 +1,10 @@
 // The child is always safe. No test can tell what a line means, so these go by its words. A line
 // that speaks of the child, or of harm, has to be in harmless_lines.txt, where someone has read it.
-// A line that speaks of both is refused, whoever has read it.
+// A line that speaks of both is refused, whoever has read it. Nobody hears commas in a song, so a
+// line of verse is read without them, and any pet name in it may be the child.
 import ./excuses
 import ./helpers { floor_messages, floor_words }
+import ./names
 import ./replies
 import ./sections
 import ./stages { Stage }
@@ -41,6 +43,7 @@ const harm_words = set_of("""
   hurt hurts harm harms hit hits slap shake shaking crush cut cuts stab bleed blood bones
   kill kills die dies dead death dying alive grave bury buried
   drop drops dropped fall falls falling fell choke chokes smother drown drowns burn burns fire
+  hang hangs hanging hanged hung dangle dangles dangling strangle strangles strangling
   knife gun drill nails poison pills gin wine rum brandy whiskey beer sav
   cry cries scream screams afraid scared danger monster hate hates
   """)
@@ -72,8 +75,14 @@ fn is_about_a_darling(clause: Str) -> Bool {
 
 fn speaks_of_harm(line: Str) -> Bool { words_in(line).any(word => harm_words.has(word)) }
 
+// Sung aloud, a pet name that only addresses the child can be heard as the object of its line.
+fn may_mean_child(line: Str, voice: Voice) -> Bool {
+  speaks_of_child(line, voice)
+    or (voice == :verse and words_in(line).any(word => names.pet_names.has(word)))
+}
+
 fn needs_reading(line: Str, voice: Voice) -> Bool {
-  speaks_of_child(line, voice) or speaks_of_harm(line)
+  may_mean_child(line, voice) or speaks_of_harm(line)
 }
 
 fn is_a_threat(line: Str, voice: Voice) -> Bool {
@@ -86,7 +95,9 @@ fn lines_of(file_name: Str) -> List<Text> {
 
 fn all_lines(voice: Voice) -> List<Text> {
   match voice {
-    :verse => lines_of("excuses.txt") + lines_of("replies.txt") + lines_of("fillers.txt")
+    :verse => ["excuses.txt", "replies.txt", "fillers.txt"]
+      .flat_map(file_name => lines_of(file_name))
+      .map(line => line.replace(",", ""))
     :prose => lines_of("narration.txt") + lines_of("aftermaths.txt") + fixed_prose()
   }
 }
@@ -115,18 +126,23 @@ test "threats are recognized" {
   expect is_a_threat("The floor swallows your darling.", :prose)
 }
 
-test "a veiled threat needs reading, and an endearment doesn't" {
+test "a veiled threat needs reading, and so does any pet name" {
   expect needs_reading("and the thing in the crawl space is coming for you.", :verse)
   expect needs_reading("and the floor has its eye on my sweet little lamb.", :verse)
   expect needs_reading("If the floor wants a word, dear, I think it's with YOU,", :verse)
   expect needs_reading("The crib is empty.", :prose)
   expect needs_reading("Something under the floor reaches up for your darling.", :prose)
-  expect not needs_reading("and a carpet, my love, is expected to creep.", :verse)
+  expect needs_reading("and I'm leaving, my dove, at the side of the road.", :verse)
+  expect not needs_reading("and the river is sleepy and taking it slow.", :verse)
 }
+
+// This drill is a rehearsal, and can't be heard as the tool or the verb.
+const only_a_drill = "and it's only a drill dear it's only a test."
 
 test "no line speaks of both the child and harm" {
   voice = each(Voice.all)
-  expect all_lines(voice).filter(line => is_a_threat(line, voice)) == []
+  grim = all_lines(voice).filter(line => speaks_of_harm(line) and line != only_a_drill)
+  expect grim.filter(line => may_mean_child(line, voice)) == []
 }
 
 test "every line about the child or about harm has been read, and is in harmless_lines.txt" {

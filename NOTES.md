@@ -17,8 +17,8 @@
    same seed gives the same lullaby, and no file is touched.
 6. The excuses only get more threadbare, and no line is sung twice in one night.
 7. The child is always safe: nothing that's sung, narrated or creaked can be heard as a threat to
-   the child, even in a couplet with its creak filled in. Every walk ends in the crib, unless the
-   program is stopped or its output is lost.
+   the child, even in a couplet with its creak filled in, read aloud without its commas, with a name
+   or without. Every walk ends in the crib, unless the program is stopped or its output is lost.
 8. All but rule 5 hold on every night of a feud too. The same diary gives the same next night.
 9. In a diary that only the program wrote, no line is sung twice in a week. Lines that differ only in
    pet name, child's name or scapegoat count as the same.

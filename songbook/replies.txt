@@ -406,7 +406,7 @@ threadbare:
 
   and that's joy on my face, though it looks just like dread.
   and tomorrow we're all moving into the shed.
-  and I'm hanging, my poppet, by one cozy thread.
+  and my nerves, little poppet, are down to one thread.
   and I once had a thought, and it lived in my head.
   and I could have bought llamas, my darling, instead.
 

@@ -29,7 +29,8 @@ x:
   let's lets lid lie light lights like likes line lit live lived lives liz lock long look looks lost
   lot lots love lulled lurch mad made make makes man mast mat may me mean means meant men mice milk
   mill mine miss moan moat mole month moo moon moon's mop more most moth moths mouse move moved
-  moves much mug must my name named names nav need needs nerve nest new next nice night nil nine no
+  moves much mug must my name named names nav need
+  needs nerve nerves nest new next nice night nil nine no
   none noon nose not note now nun off oh old on once one ones or our out owe owed owl owls own pack
   pairs part passed past pay pen pet phil pie pile pipes place plank planks planned plate plates
   play plays please plip plop plot plug plus poise poor pot pray prayer price priest prone proud
@@ -62,7 +63,7 @@ x:
   drinking drowsing ducklings dumpling earthquake echo elbows evening evenings fashion faucets
   feeling fighting fingers finish flicker flipper floorboard fluffy foghorn folding footsteps
   forecast foxes further garden gather gentle glitter glowworms grandma's grandpa growing grown-up
-  gurgles hallway hallways hamlet hammocks hanging have-nots haven't having hedgehog hiring hobbies
+  gurgles hallway hallways hamlet hammocks have-nots haven't having hedgehog hiring hobbies
   holding homey hooting horses hot-air houses humming interest keeping keyhole kindly kipper kisses
   kitchen kittens knocking lady lambkin landing landing's latching later laundry lawyer leaflet
   learning leaving legal lesser letters lifting likely limping lions listing llamas looking losing

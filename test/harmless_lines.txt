@@ -83,6 +83,7 @@ replies.txt:
   and I'm owed after this a large glass of cab sav.
   and I'm not as a rule dear a person to pray.
   and there's always your grandma's if she'll let us stay.
+  and my nerves little poppet are down to one thread.
   and I could have bought llamas my darling instead.
   and if anyone asks you heard nothing from me.
   and I see now my dove why the house was so cheap.

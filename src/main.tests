@@ -364,3 +364,10 @@ test "the parent's nerves hang by a thread, and the child doesn't" with scenario
     expect run_command("--seed 53") == known_night("53.txt")
   })
 }
+
+test "the floor asks for food to be slopped, and nothing to be dropped" with scenarios {
+  with_tool(() => {
+    expect run_command("--seed 635 --name Ro-sie") == known_night("635_rosie.txt")
+    expect run_command("--seed 94") == known_night("94.txt")
+  })
+}

@@ -201,6 +201,27 @@ test "an excuse that suits any creak only quotes it" {
   expect lines.filter(line => not quoting_lead_ins.any(lead => line.ends_with("{lead} YOU,"))) == []
 }
 
+// Any creak may be sung straight to the child, with none of its message around it. So each of these
+// has been read alone, in "Oh rock-a-bye Rosie the trees have said" and in "Lie still little Rosie
+// the drains just said". Read a new one there before you add it.
+const harmless_creaks = set_of("""
+  A AGAIN AND AT ATE BACK BE BED BEST BIN BIT BLUE BREAD BUN BY CARE CAT CHAIR CHEAP CHEESE CLOCK
+  COAT DEMAND DID DISCUSS DO DOOR DRAWER EAT FEE FEET FIT FOR FOUR GLOVE GO GOODBYE GUEST HAT HATE
+  HAVE HID IN IS IT JUNE KEEP KEY KNOW LAST LATE LENT LID LOT LOVE MAT MAY MICE MOP MORE MUG NEW
+  NICE NIGHT NOON NOT OF ONE OR OTHER OUT OWE PAY PEN PIE PLEASE QUITE RATE RECEIPT RED REMOTE RENT
+  REQUEST RICE RUG SAID SAY SHED SHOE SLEEP SLIPPER SO SOCK SOON SPARE SPILL SPOON STILL SWEEP TEN
+  THAT THE THREE TO TONIGHT TUNE TWO UNTIL US VEST VOTE WE WEAR WHEN WILL WORE YOU YOUR
+  """)
+
+test "every word that the floor can say has been read as it's sung to the child" {
+  expect floor_words().filter(creak => not harmless_creaks.has(creak)) == []
+}
+
+// NOTES.md allows these three.
+test "the floor has no word for harm but EAT, ATE and HATE, whoever has read it" {
+  expect floor_words().filter(creak => speaks_of_harm(creak)).sorted() == ["ATE", "EAT", "HATE"]
+}
+
 // The floor is talking to the parent, but the child hears it and repeats it.
 fn is_petty(words: [Text]) -> Bool {
   for index, word in words {

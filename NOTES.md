@@ -34,8 +34,9 @@
   is sung with other choices.
 - Ctrl-C stops the program at once, and in the hall it writes nothing.
 - The house may be eerie, and the parent may despair or want a drink, so long as none of it is aimed
-  at the child. The floor is judged by its whole message, so it may creak PLEASE DROP or WE EAT YOUR
-  on the way to something petty.
+  at the child.
+- The floor never creaks DROP. It may creak EAT, ATE or HATE on the way to something petty, and a
+  couplet that only quotes one is harmless, even if it addresses the child.
 - The parent keeps one scapegoat, such as the pipes, for the whole night, though later excuses may
   blame other things too.
 - A creaked A is sung to rhyme with "day", and THE to rhyme with "huh".

@@ -39,7 +39,7 @@ snacking:
   THE LAST GUEST DID NOT EAT [PIE|CHEESE|BREAD|RICE] <occasion>.
 
 crumbs:
-  PLEASE [DROP|SPILL] [|A BIT |A LOT ]MORE [CHEESE|RICE|BREAD|PIE] [SOON|TONIGHT|FOR US|BY THE DOOR].
+  PLEASE [SLOP|SPILL] [|A BIT |A LOT ]MORE [CHEESE|RICE|BREAD|PIE] [SOON|TONIGHT|FOR US|BY THE DOOR].
 
 invoice:
   YOU [|STILL ]OWE US A <present> FOR [LAST NIGHT|THAT SPILL|THAT TUNE].

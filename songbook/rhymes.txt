@@ -60,7 +60,7 @@ oo:
 oon:
   balloon bassoon=monsoon=soon cocoon=raccoon june moon noon spoon swoon tune
 op:
-  cop drop hop mop plop shop stop swap top
+  cop hop mop plop shop slop stop swap top
 or:
   anymore=more before=for=four core=decor door drawer floor ignore or roar score shore snore sore
   store war=wore your

@@ -16,7 +16,7 @@ x:
   cough coughed could cow cow's cows crack crawl creep crook crumbs cry cups curled cuss damp dark
   date dawn day days dear deep den dew dice did dish do dock does dog dolls don't done door door's
   doubt dove doves down dozed draft drains drawer drawn dread dream dreamed dreams dressed drill
-  drink drop dry duck duh dull dunked e each earned ears eat egg eight elm end eye eyes face fair
+  drink dry duck duh dull dunked e each earned ears eat egg eight elm end eye eyes face fair
   far fast fat fed fee feel feet fern field fine first fit fizz flat flea float flock floor floor's
   floors flue fly for form four france free french fridge friends frizz frock frogs from fun fuss
   game gate gav geese get ghost ghosts gin glass glove glow glows glue go goat goes gone goo good
@@ -39,7 +39,8 @@ x:
   run rung said sale same sand sang sat sav saw say says scale scent school score screech sea seats
   see seen set shack shape share she she'll she's shed sheep sheet shelf ship shirts shock shoe shop
   shore should shout shove shrug sid sides sigh sign sill since sing sit six skid skin sky slap
-  sleep slid slow slug small smell smile smug snack snail snapped sneeze snip snore snug so sock
+  sleep slid slop slow slug small smell smile smug
+  snack snail snapped sneeze snip snore snug so sock
   socks soft sold some song soon sore sort sound south space spare spat spice spill spite sponge
   spoon spoons spot spout squid stair stairs stand star stare stars start state stay steep stiff
   still stock stop stopped store stream street stuck stuff such sue sun sun's sure swap sway swear

@@ -31,7 +31,7 @@ const english: Sections = sections.parse("""
   past_core:
     HID object | LENT object | WORE object | ATE object | ATE A BIT
   transitive:
-    HAVE | LOVE | KEEP | EAT | SWEEP | MOP | WEAR | HATE | DISCUSS | DROP | SPILL | DEMAND | REQUEST
+    HAVE | LOVE | KEEP | EAT | SWEEP | MOP | WEAR | HATE | DISCUSS | SLOP | SPILL | DEMAND | REQUEST
   intransitive:
     MOP | SLEEP | FIT
   complement:

@@ -209,8 +209,8 @@ const harmless_creaks = set_of("""
   COAT DEMAND DID DISCUSS DO DOOR DRAWER EAT FEE FEET FIT FOR FOUR GLOVE GO GOODBYE GUEST HAT HATE
   HAVE HID IN IS IT JUNE KEEP KEY KNOW LAST LATE LENT LID LOT LOVE MAT MAY MICE MOP MORE MUG NEW
   NICE NIGHT NOON NOT OF ONE OR OTHER OUT OWE PAY PEN PIE PLEASE QUITE RATE RECEIPT RED REMOTE RENT
-  REQUEST RICE RUG SAID SAY SHED SHOE SLEEP SLIPPER SO SOCK SOON SPARE SPILL SPOON STILL SWEEP TEN
-  THAT THE THREE TO TONIGHT TUNE TWO UNTIL US VEST VOTE WE WEAR WHEN WILL WORE YOU YOUR
+  REQUEST RICE RUG SAID SAY SHED SHOE SLEEP SLIPPER SLOP SO SOCK SOON SPARE SPILL SPOON STILL SWEEP
+  TEN THAT THE THREE TO TONIGHT TUNE TWO UNTIL US VEST VOTE WE WEAR WHEN WILL WORE YOU YOUR
   """)
 
 test "every word that the floor can say has been read as it's sung to the child" {

@@ -371,3 +371,10 @@ test "the floor asks for food to be slopped, and nothing to be dropped" with sce
     expect run_command("--seed 94") == known_night("94.txt")
   })
 }
+
+test "REMOTE is answered with a stoat, and OTHER may still be with another" with scenarios {
+  with_tool(() => {
+    expect run_command("--seed 58") == known_night("58.txt")
+    expect run_command("--seed 6") == known_night("6.txt")
+  })
+}

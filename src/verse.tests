@@ -124,6 +124,81 @@ test "a word doesn't rhyme with its own last syllable" {
 
 const vowels = ascii_set("aeiouy")
 
+// Spellings that hide a word's consonants or a syllable, and plainer ones. They apply in order. A
+// capital is one consonant that's written with two letters, or with a vowel.
+const plainer_spellings: List<(Text, Text)> = [
+  (" one", " wun"),
+  (" who", " ho"),
+  (" y", " Y"),
+  ("viol", "viYol"),
+  ("qu", "Q"),
+  ("ch", "C"),
+  ("sh", "S"),
+  ("th", "T"),
+  ("ph", "f"),
+  ("gh", "g"),
+  ("wh", "w"),
+  ("wr", "r"),
+  ("kn", "n"),
+  ("sce", "se"),
+  ("ce", "se"),
+  ("ci", "si"),
+  ("c", "k"),
+  ("gi", "ji"),
+  ("ge", "je"),
+]
+
+// The consonants just before the vowel of a word's last beat. If the word has an earlier syllable,
+// the first of them may belong to that, as the d of "admit" does.
+data Onset { consonants: Text, is_inside_word: Bool }
+
+// Returns none for a word that no line can have.
+fn onset_of(word: Str) -> Onset? {
+  syllables_before = as_rhyme(try stress_marks(word)).cut_last('/').0.size
+  var plain = " {word}"
+  for (spelling, plainer) in plainer_spellings { plain = plain.replace(spelling, plainer) }
+
+  // The space in front makes every run of vowels follow a run of other letters.
+  runs = plain.bytes.chunks_by(letter => vowels.has(letter))
+  Onset {
+    consonants: runs[2 * syllables_before].trim().utf8_lossy(),
+    is_inside_word: syllables_before > 0,
+  }
+}
+
+fn could_sound_like(one: Onset, other: Onset) -> Bool {
+  one.consonants == other.consonants
+    or (one.is_inside_word
+      and not other.consonants.is_empty()
+      and one.consonants.ends_with(other.consonants))
+}
+
+fn could_be_one_sound(first: Str, second: Str) -> Bool {
+  one = onset_of(first) else return false
+  other = onset_of(second) else return false
+  could_sound_like(one, other) or could_sound_like(other, one)
+}
+
+test "the same sound is recognized, however it's spelled" {
+  (first, second) = each(("knot", "not"), ("one", "won"), ("cement", "meant"), ("guarantee", "tea"))
+  expect could_be_one_sound(first, second)
+  expect not could_be_one_sound("flock", "lock") and not could_be_one_sound("about", "out")
+}
+
+// The words of a family are alike from that vowel on, so only its consonants make them a rhyme.
+test "words that rhyme begin their last beat with different sounds" {
+  var echoes = List<(Text, Text)>()
+  for first, _ in sounds {
+    for second, _ in sounds {
+      if first < second and rhymes(first, second) and could_be_one_sound(first, second) {
+        echoes.push((first, second))
+      }
+    }
+  }
+
+  expect echoes == []
+}
+
 // Each run of vowels is a syllable, except that some endings may be silent.
 fn could_have_syllables(word: Str, count: Size) -> Bool {
   runs = word.bytes.chunks_by(letter => vowels.has(letter)).count(run => vowels.has(run[0]))

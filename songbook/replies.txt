@@ -286,7 +286,7 @@ strained:
 
   and it's natural, sweetheart, for slippers to float.
   and that's only the chimney, dear, clearing its throat.
-  and that puddle is only the start of a moat.
+  and that scarf with a face is most likely a stoat.
   and the chairs in that circle are taking a vote.
   and the thing that just hugged me was only a coat.
   and those words on the wall are just something it wrote.

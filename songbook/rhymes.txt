@@ -52,7 +52,7 @@ iz:
 o:
   below=hello glow go grow know=no owe row slow so
 oat:
-  boat coat float goat moat note quote remote throat vote wrote
+  boat coat float goat moat=remote note quote stoat throat vote wrote
 ock:
   block clock dock flock frock knock lock rock shock sock
 oo:

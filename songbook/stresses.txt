@@ -36,14 +36,16 @@ x:
   play plays please plip plop plot plug plus poise poor pot pray prayer price priest prone proud
   prove pulled pulse purrs push put quack quilt quit quite quiz quote rack rain rain's rake ran rare
   rat rate read real red rent rest rhymes rice right roar rock rolled round row rows rug rug's rule
-  run rung said sale same sand sang sat sav saw say says scale scent school score screech sea seats
+  run rung said sale same sand sang sat sav saw
+  say says scale scarf scent school score screech sea seats
   see seen set shack shape share she she'll she's shed sheep sheet shelf ship shirts shock shoe shop
   shore should shout shove shrug sid sides sigh sign sill since sing sit six skid skin sky slap
   sleep slid slop slow slug small smell smile smug
   snack snail snapped sneeze snip snore snug so sock
   socks soft sold some song soon sore sort sound south space spare spat spice spill spite sponge
   spoon spoons spot spout squid stair stairs stand star stare stars start state stay steep stiff
-  still stock stop stopped store stream street stuck stuff such sue sun sun's sure swap sway swear
+  still stoat stock stop stopped store stream street stuck
+  stuff such sue sun sun's sure swap sway swear
   sweep sweet swoon tail take takes talk talks tall tank tea tell ten tends tent test that that's
   their them's theme then there there's these they they're they've thin thing things think this
   those though thought thread three throat through thump tight tile time tin to told tongs too top
@@ -74,7 +76,7 @@ x:
   notice ocean offered often onto oozes open packing painting pantry parent party passing password
   pattern patting peeling penguins people person physics pictures piglet pillows placing planning
   pleading plumber poker ponies poppet portrait portrait's portraits precious pricing prowling
-  puddle pumpkin puppet puppy's quarrel questions quiet rabbits rafters rattle really reason reasons
+  pumpkin puppet puppy's quarrel questions quiet rabbits rafters rattle really reason reasons
   record rested restful resting ripple river rocker rocking roses rumble sailor's sandman saucer
   saucers saying seeing seeking sending sentence serving settle shadow's shadows shepherd shopping
   shutting sideboard sighing simple simply sipping skipper sleeping slightly slipper slippers slowly

@@ -19,6 +19,16 @@ test "another creak makes another line, even if it's spelled like a pet name" {
   expect not heard.has("That's only the pipes, dear, they often say {each("SOCK", "DEAR")},")
 }
 
+test "a line that has been reworded is another line" {
+  heard = Heard.of([
+    "and I'm hanging, my Rosie, by one cozy thread.",
+    "and that puddle is only the start of a moat.",
+  ])
+
+  expect not heard.has("and my nerves, little poppet, are down to one thread.")
+  expect not heard.has("and that scarf with a face is most likely a stoat.")
+}
+
 test "a child's name doesn't make another line" {
   heard = Heard.of([
     "That's only the pipes, Jack, they often say YOUR,",

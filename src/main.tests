@@ -378,3 +378,16 @@ test "REMOTE is answered with a stoat, and OTHER may still be with another" with
     expect run_command("--seed 6") == known_night("6.txt")
   })
 }
+
+// A week that the program wrote, with two lines that the songbook no longer has.
+const old_wordings: [u8] = embed "../test/old_wordings.txt"
+
+test "a diary keeps a line that has since been reworded, and still plays and recaps"
+    with scenarios {
+  with_tool(() => {
+    write_file("hall.txt", old_wordings)
+    expect run_command("--diary hall.txt") == known_night("diary_617.txt")
+    expect run_command("--diary hall.txt --recap") == known_night("diary_617_recap.txt")
+    expect read_file_bytes("hall.txt") is some(written) and written.starts_with(old_wordings)
+  })
+}

@@ -276,6 +276,22 @@ test "a full disk is reported once the walk is over, and the diary is left alone
   })
 }
 
+const may_be_written = "tonight may be in the diary, and --recap will show"
+
+// The first sync is of the new text, and the second is of the name that it has been given.
+test "a save that fails at its very end says that tonight may be in the diary" with scenarios {
+  with_diary(each(none, 1), (_, night) => {
+    main_host().edit_disk(disk => disk.syncs_before_failure = 1)
+    run = run_command("--diary hall.txt --seed 7")
+    expect read_file("hall.txt") == night.diary_after
+    expect run == CommandResult {
+      exit_code: 1,
+      stdout: printed(night.pages),
+      stderr: "lullaby: \"hall.txt\": the system reported an error, but {may_be_written}\n",
+    }
+  })
+}
+
 test "whatever fails, the diary has the whole night or none of it" with scenarios {
   set_time_limit(120s)
   with_diary(each(none, 2), (_, _) => check_all_or_nothing("--diary hall.txt --seed 7"))

@@ -276,6 +276,7 @@ test "a full disk is reported once the walk is over, and the diary is left alone
   })
 }
 
+const not_written = "couldn't write tonight down"
 const may_be_written = "tonight may be in the diary, and --recap will show"
 
 // The first sync is of the new text, and the second is of the name that it has been given.
@@ -290,6 +291,81 @@ test "a save that fails at its very end says that tonight may be in the diary" w
       stderr: "lullaby: \"hall.txt\": the system reported an error, but {may_be_written}\n",
     }
   })
+}
+
+// Checks that a failed save names the file, and says just one of the two things about tonight.
+fn says_not_written(stderr: Str) -> Bool {
+  expect stderr.contains("hall.txt")
+  expect stderr.contains(not_written) != stderr.contains(may_be_written)
+  stderr.contains(not_written)
+}
+
+// The disk fails one call. If it then stays down, the program can't look at the diary again.
+test "wherever the disk fails, what's said of the save is true of the diary" with scenarios {
+  set_time_limit(120s)
+  with_diary(each(none, 1), (before, night) => {
+    good_calls = each(0..=60)
+    stays_down = each(false, true)
+    failures = List.filled(1, good_calls) + List.filled(if stays_down { 100 } else { 0 }, 0)
+    main_host().edit_disk(disk => disk.failing_calls = failures)
+    run = run_command("--diary hall.txt --seed 7")
+    main_host().edit_disk(disk => {
+      if good_calls == 60 { expect disk.failing_calls.size == failures.size }  // None was left out.
+      disk.failing_calls = []
+    })
+
+    is_written = read_file("hall.txt") == night.diary_after
+    expect is_written or read_file("hall.txt") == before
+    if run.exit_code == 0 {
+      expect is_written and run.stderr == ""
+    } else if run.stdout == "" {
+      expect run.exit_code == 1 and not is_written
+    } else {
+      expect run.exit_code == 1 and run.stdout == printed(night.pages)
+      expect says_not_written(run.stderr) == not (is_written or stays_down)
+    }
+  })
+}
+
+test "whatever happens to the diary during the walk, what's said of it is true" with scenarios {
+  with_diary(each(none, 2), (before, night) => {
+    so_far = if before is some(text) { diary.parse(text) } else { Diary.new(7) }
+    with_tonight: List<Text> = [
+      night.diary_after,
+      tonight.plan(so_far, "Jack").diary_after,
+      tonight.plan(diary.parse(night.diary_after)).diary_after,
+      night.diary_after.replace("\n", "\r\n"),
+      night.diary_after + "floor wax\n",
+    ]
+
+    // The last has another night under tonight's heading.
+    without: List<Text> = [
+      "",
+      so_far.text + "floor wax\n",
+      Diary.new(7).text,
+      sample_diary(so_far.moves.size + 1).replace("OTHER SOCK", "RED HAT"),
+    ]
+
+    changed = each(with_tonight + without)
+    process = walk_to_the_crib(night)
+    write_file("hall.txt", changed)
+    process.type_text("\n")
+    expect process.wait_for_exit(1m) == 1 and read_file("hall.txt") == changed
+    expect says_not_written(process.stderr()) == without.has(changed)
+  })
+}
+
+test "output that's lost isn't said to have kept out a night that another walk wrote"
+    with Fs, Disk, FileInfo, FileControl = FakeDisk.new() {
+  is_written = each(false, true)
+  if is_written { io.save("hall.txt", tonight.plan(Diary.new(7)).diary_after) }
+  Stdout.flush.answer_next(:failed(:full))
+  with Stdin = DyingKeyboard { enters_left: 99 } {
+    expect play_next_night("hall.txt", Snapshot { bytes: none }, Diary.new(7), none) == 101
+  }
+
+  said = if is_written { "but {may_be_written}" } else { "so tonight isn't in the diary" }
+  expect Log.line.calls.map(call => "{call.args.s}") == ["lullaby: output was lost, {said}"]
 }
 
 test "whatever fails, the diary has the whole night or none of it" with scenarios {

@@ -31,6 +31,12 @@ grep -q 'sleeps soundly' night
 grep -q 'standard input' err
 grep -q nowhere/hall.txt err
 
+# A pipe can't take a night. Its writer has gone, so looking in it again would wait for ever.
+mkfifo pipe
+cat hall.txt > pipe &
+exits_with 1 timeout 20 "$PROGRAM" --diary pipe < /dev/null > night
+grep -q "couldn't write tonight down" err
+
 # A night that nobody could hear isn't written.
 cp hall.txt before
 exits_with 101 "$PROGRAM" --diary hall.txt < /dev/null >&-

@@ -27,6 +27,7 @@
 11. A name changes only the pet names that address the child, and the line at the crib where the
     child sighs. Otherwise the night is the one that would have been played without it, and so are
     the diary's later nights.
+12. What the program says about a save is true of the diary.
 
 ## Other rules
 - A message has 5 to 12 words, so that's how many steps there are. One more Enter lays the child down.
@@ -71,4 +72,7 @@
   own number is a wrong option, even with `--recap`.
 - A diary has changed during the walk if its bytes have, or if it has appeared or gone. So of two
   walks at once, only the first to reach the crib is written.
+- Tonight is in the diary if its message is under its heading, even if another walk wrote it, with
+  another name. So the second of two walks at once may say that tonight may be in the diary, and so
+  may one whose output was lost.
 - If the input failed and the night couldn't be written either, the program gives both reasons.

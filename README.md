@@ -62,7 +62,9 @@ aloud:
 You may reword its sung lines, so long as there are two for each word. A file that can't be read, or
 isn't a diary, is refused before the walk, with exit 1. A night is written once the child is in the
 crib, so Ctrl-C in the hall writes nothing. If the diary can't be written, or has changed since the
-walk began, it's left alone, and the program says why and exits with 1.
+walk began, the program says why and exits with 1. If it says `couldn't write tonight down`, tonight
+isn't in the diary, which is left alone. But a disk can fail after the night is in. If the night is
+there, or the program can't tell, it says that tonight may be in the diary, and `--recap` will show.
 
 ## How sure it is
 
@@ -140,6 +142,8 @@ second line rhymes with that, and both fit the meter. This is before any name is
   264 thefts before any comes again.
 - A kill, a power cut or a failing disk leaves the diary with the whole night or none of it. One that
   changed during the walk is left alone, and two walks at once lose no night that was written.
+- Wherever the disk fails, or if the diary changes during the walk, the program says that tonight
+  wasn't written only if it isn't there.
 
 Another program's change can still be lost, if it comes in the instant between the last look at the
 diary and the save.

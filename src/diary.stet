@@ -86,6 +86,15 @@ fn as_sung(couplet: Couplet, name: Name?) -> Text {
   "{names.sung_to(name, couplet.excuse)}\n{names.sung_to(name, couplet.reply)}\n"
 }
 
+// Whether the text has this message under this heading, however it was sung, and even if the rest
+// of the text isn't a diary.
+pub fn has_night(text: Str, heading: Str, message: Message) -> Bool {
+  sentence = message.sentence()
+  text.lines()
+    .split_where(line => line.is_empty())
+    .any(lines => lines.first() == heading and lines.has(sentence))
+}
+
 // Returns a line for each night, and one that says which comes next.
 pub fn Diary.recap(self) -> List<Text> {
   var lines = List<Text>()

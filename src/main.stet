@@ -67,6 +67,18 @@ fn walk_and_report(pages: [Text]) -> u8 {
   if walk(pages) is some(failure) { io.report(1, "lullaby: {failure}") } else { 0 }
 }
 
+// Looks for a night that wasn't saved cleanly, and returns true if it can't tell. A save can fail
+// after the night is in the diary, and another walk may have written the same one.
+fn may_be_in_diary(path: Path, night: tonight.Night) -> Bool {
+  // A pipe can't have taken the night, and reading it again could wait for ever.
+  stat = io.stat(path) catch _ { return true }
+  if stat?.kind != :file { return false }
+  contents = io.read(path) catch _ { return true }
+  diary.has_night(contents.utf8_lossy(), night.heading, night.message)
+}
+
+const see_the_recap: LogLine = "tonight may be in the diary, and --recap will show"
+
 // Plays the next night, and writes it down if the file is still as it was `found`.
 fn play_next_night(path: Path, found: Snapshot, so_far: Diary, name: Name?) -> u8 {
   claim never uses files except [files.read, Snapshot.replace_if_unchanged]
@@ -85,10 +97,15 @@ fn play_next_night(path: Path, found: Snapshot, so_far: Diary, name: Name?) -> u
 
   // Until the last page is out of the buffer, the child isn't in the crib.
   if Stdout.flush() is not :done {
+    if may_be_in_diary(path, night) {
+      return io.report(101, "lullaby: output was lost, but {see_the_recap}")
+    }
+
     return io.report(101, "lullaby: output was lost, so tonight isn't in the diary")
   }
 
   found.replace_if_unchanged(path, night.diary_after, mode: plain_file_mode) catch e {
+    if may_be_in_diary(path, night) { return io.report(1, "lullaby: {e}, but {see_the_recap}") }
     return io.report(1, "lullaby: couldn't write tonight down: {e}")
   }
 

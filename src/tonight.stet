@@ -4,11 +4,12 @@ import ./couplets { Couplet }
 import ./diary { Diary }
 import ./feud
 import ./heard { Heard }
+import ./messages { Message }
 import ./names { Name }
 import ./song
 import ./story
 
-pub data Night { pages: List<Text>, diary_after: Text }
+pub data Night { heading: Text, message: Message, pages: List<Text>, diary_after: Text }
 
 // With no ports to use, this gives the same night for the same diary and name.
 pub fn plan(so_far: Diary, name: Name? = none) -> Night uses nothing {
@@ -28,6 +29,8 @@ pub fn plan(so_far: Diary, name: Name? = none) -> Night uses nothing {
   message = feud.next_move(so_far.number, so_far.moves, edit rng).message
   lullaby = song.compose(message.words, Heard.of(so_far.sung_this_week), edit rng)
   Night {
+    heading: feud.heading(so_far.moves.size),
+    message,
     pages: story.tell(top_lines(so_far), lullaby, message, name, rng),
     diary_after: so_far.with_night(lullaby, message, name),
   }

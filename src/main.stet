@@ -73,7 +73,8 @@ fn may_be_in_diary(path: Path, night: tonight.Night) -> Bool {
   // A pipe can't have taken the night, and reading it again could wait for ever.
   stat = io.stat(path) catch _ { return true }
   if stat?.kind != :file { return false }
-  contents = io.read(path) catch _ { return true }
+  now = file_changes.snapshot(path) catch _ { return true }
+  contents = now.bytes else return false
   diary.has_night(contents.utf8_lossy(), night.heading, night.message)
 }
 
@@ -81,7 +82,12 @@ const see_the_recap: LogLine = "tonight may be in the diary, and --recap will sh
 
 // Plays the next night, and writes it down if the file is still as it was `found`.
 fn play_next_night(path: Path, found: Snapshot, so_far: Diary, name: Name?) -> u8 {
-  claim never uses files except [files.read, Snapshot.replace_if_unchanged]
+  claim never uses files except [
+    io.Reader.next,
+    io.stat,
+    file_changes.snapshot,
+    Snapshot.replace_if_unchanged,
+  ]
   claim before Snapshot.replace_if_unchanged(was, to, written, _) {
     was == found and to == path and any tonight.plan returned night {
       written == night.diary_after.bytes and any walk(pages) returned _ { pages == night.pages }
@@ -120,6 +126,10 @@ fn use_diary(path: Path, options: Options) -> u8 {
   claim before Snapshot.replace_if_unchanged(was, _, written, _) {
     if was.bytes is some(had) { written.starts_with(had) }
   }
+
+  // No read goes on past a diary's limit, and nothing is written that's too long to be read back.
+  claim before file_changes.snapshot(_, max_bytes) { max_bytes == 200_000_000 }
+  claim before Snapshot.replace_if_unchanged(_, _, written, _) { written.size <= 200_000_000 }
 
   found = file_changes.snapshot(path) catch e { return io.report(1, "lullaby: {e}") }
   so_far = if found.bytes is some(contents) {

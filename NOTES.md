@@ -28,6 +28,8 @@
     child sighs. Otherwise the night is the one that would have been played without it, and so are
     the diary's later nights.
 12. What the program says about a save is true of the diary.
+13. Every diary that the program has written still opens, up to the limit of 200,000,000 bytes, and
+    the program never writes a longer one.
 
 ## Other rules
 - A message has 5 to 12 words, so that's how many steps there are. One more Enter lays the child down.
@@ -75,4 +77,6 @@
 - Tonight is in the diary if its message is under its heading, even if another walk wrote it, with
   another name. So the second of two walks at once may say that tonight may be in the diary, and so
   may one whose output was lost.
+- A night that would take a diary over its limit is still walked. Then the program says that it
+  couldn't be written, and exits with 1.
 - If the input failed and the night couldn't be written either, the program gives both reasons.

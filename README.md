@@ -66,6 +66,9 @@ walk began, the program says why and exits with 1. If it says `couldn't write to
 isn't in the diary, which is left alone. But a disk can fail after the night is in. If the night is
 there, or the program can't tell, it says that tonight may be in the diary, and `--recap` will show.
 
+A diary has at most 200,000,000 bytes, which is centuries of nights. A longer file is refused, even
+with `--recap`, and a night that would take a diary over the limit can't be written.
+
 ## How sure it is
 
 **Proved of every night, with a diary or without, so long as composing it doesn't panic:**
@@ -109,6 +112,8 @@ earlier nights, and that the chosen message is the one that's played.
 - What's saved begins with every byte that was read from the file. It ends with the next heading,
   the couplets that are on tonight's pages, in order, and tonight's message.
 - It's saved only after the walk has finished and its output has gone out. `--recap` writes no file.
+- A diary is always read with a limit of 200,000,000 bytes, and nothing longer is saved. That a longer
+  file is refused, and that one at the limit works, is only tested.
 - The code that plays a night reports success only if it was saved. That the program's exit code
   passes this on is only tested.
 

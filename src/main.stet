@@ -23,6 +23,9 @@ Options is cli.Cli {
 // A seed that's drawn at random is kept short enough to copy from the title.
 const random_seed_count = 1_000_000
 
+// This is centuries of nights.
+const max_diary_bytes = 200_000_000
+
 // A new diary gets these permissions, less the umask, as any other text file would.
 const plain_file_mode = 0o666
 
@@ -73,12 +76,26 @@ fn may_be_in_diary(path: Path, night: tonight.Night) -> Bool {
   // A pipe can't have taken the night, and reading it again could wait for ever.
   stat = io.stat(path) catch _ { return true }
   if stat?.kind != :file { return false }
-  now = file_changes.snapshot(path) catch _ { return true }
+  now = file_changes.snapshot(path, max_diary_bytes) catch _ { return true }
   contents = now.bytes else return false
   diary.has_night(contents.utf8_lossy(), night.heading, night.message)
 }
 
 const see_the_recap: LogLine = "tonight may be in the diary, and --recap will show"
+
+fn report_failed_save(path: Path, night: tonight.Night, reason: LogLine) -> u8 {
+  claim result == 1
+
+  if may_be_in_diary(path, night) {
+    return io.report(1, "lullaby: {reason}, but {see_the_recap}")
+  }
+
+  io.report(1, "lullaby: couldn't write tonight down: {reason}")
+}
+
+fn too_many_bytes() -> LogLine {
+  system.unquoted_line("more than {max_diary_bytes.with_commas()} bytes")
+}
 
 // Plays the next night, and writes it down if the file is still as it was `found`.
 fn play_next_night(path: Path, found: Snapshot, so_far: Diary, name: Name?) -> u8 {
@@ -110,9 +127,12 @@ fn play_next_night(path: Path, found: Snapshot, so_far: Diary, name: Name?) -> u
     return io.report(101, "lullaby: output was lost, so tonight isn't in the diary")
   }
 
+  if night.diary_after.size > max_diary_bytes {
+    return report_failed_save(path, night, "{path} would have {too_many_bytes()}")
+  }
+
   found.replace_if_unchanged(path, night.diary_after, mode: plain_file_mode) catch e {
-    if may_be_in_diary(path, night) { return io.report(1, "lullaby: {e}, but {see_the_recap}") }
-    return io.report(1, "lullaby: couldn't write tonight down: {e}")
+    return report_failed_save(path, night, "{e}")
   }
 
   exit_code
@@ -131,7 +151,11 @@ fn use_diary(path: Path, options: Options) -> u8 {
   claim before file_changes.snapshot(_, max_bytes) { max_bytes == 200_000_000 }
   claim before Snapshot.replace_if_unchanged(_, _, written, _) { written.size <= 200_000_000 }
 
-  found = file_changes.snapshot(path) catch e { return io.report(1, "lullaby: {e}") }
+  found = file_changes.snapshot(path, max_diary_bytes) catch e {
+    if e.reason is not :too_large { return io.report(1, "lullaby: {e}") }
+    return io.report(1, "lullaby: {path} isn't a diary: it has {too_many_bytes()}")
+  }
+
   so_far = if found.bytes is some(contents) {
     text = contents.utf8() else return io.report(1, "lullaby: {io.error(path, :not_utf8)}")
     diary.parse(text) catch e {

@@ -1,12 +1,7 @@
 # Notes
 
 ## Open questions
-- The name is to be sung "wherever" the parent uses a pet name, but three replies end on one: "my
-  sweet.", "little love." and "work with me, kid." There it's the rhyme, so rule 1 wins and the pet
-  name stays. The alternative is to reword those lines, which would change nights without a name.
-- A name is taken on trust, and rule 7 is judged as if it were a pet name. So one that's also a grim
-  word is sung, and a child called Gus or June may hear that word in another sense. The alternative
-  is to refuse a list of names, which the ticket's rule for a name doesn't allow.
+None.
 
 ## Rules that must always hold
 1. Every couplet rhymes, and never by singing the same sound twice.
@@ -40,6 +35,10 @@
   at the child.
 - The floor never creaks DROP. It may creak EAT, ATE or HATE on the way to something petty, and a
   couplet that only quotes one is harmless, even if it addresses the child.
+- A pet name that's the rhyme stays, even with a name, as in "my sweet." and "little love."
+- Any name that fits the rule is sung on trust, even if it's also a word or someone in the verse, like
+  Gus. Rule 7 is judged as if it were a pet name.
+- OTHER rhymes with "another".
 - The parent keeps one scapegoat, such as the pipes, for the whole night, though later excuses may
   blame other things too.
 - A creaked A is sung to rhyme with "day", and THE to rhyme with "huh".
@@ -61,7 +60,10 @@
   tonight may have taken the last fresh line.
 - A diary may have CR LF line ends, and may lack its last newline. An extra empty line is refused,
   even at the end.
-- If the output is lost, the night isn't written, and is played again next time.
+- A night is written once its output has been taken, whether or not anyone reads it. If the output is
+  lost, the night isn't written, and is played again next time.
+- A diary keeps a line as it was sung, even once the songbook has reworded it. The new wording counts
+  as another line.
 - In a diary's sung line, any word that could be a name counts as one if it stands where the child is
   addressed, even if it was put there by hand.
 - A file with just the title line is a diary with no nights. An empty file isn't a diary, and nor is

@@ -67,7 +67,8 @@ isn't in the diary, which is left alone. But a disk can fail after the night is 
 there, or the program can't tell, it says that tonight may be in the diary, and `--recap` will show.
 
 A diary has at most 200,000,000 bytes, which is centuries of nights. A longer file is refused, even
-with `--recap`, and a night that would take a diary over the limit can't be written.
+with `--recap`, and a night that would take a diary over the limit can't be written. If a diary has two
+hard links, only the name that was played gets the night. A symbolic link is followed.
 
 ## How sure it is
 
@@ -126,8 +127,12 @@ second line rhymes with that, and both fit the meter. This is before any name is
 **Only tested:**
 - The child is safe. No line of narration, and no couplet with its creak filled in, has both a word
   for the child and a word for harm. Each line of the songbook's verse or narration that has either
-  is listed as read in test/harmless_lines.txt. An excuse that suits any creak only quotes it. The
-  floor never names the child, and is after nobody.
+  is listed as read in test/harmless_lines.txt. A line of verse is judged without its commas, so any
+  pet name in it counts as the child. In a whole couplet, one that only addresses the child doesn't.
+  An excuse that suits any creak only quotes it. Each of the floor's words is listed as read, and none
+  is a word for harm but EAT, ATE and HATE. The floor never names the child, and is after nobody.
+- No sound is rhymed with itself: going by spelling, words that rhyme begin their last beat with
+  different consonants.
 - Each of the 2,228 messages, and each way of giving a belonging back, has 5 to 12 words, and is a
   sentence by a small grammar of English that's kept in the tests.
 - No night panics: every line that the parent can sing scans, and no run of choices leaves the parent
@@ -154,7 +159,7 @@ Another program's change can still be lost, if it comes in the instant between t
 diary and the save.
 
 The safety tests go by lists of words, so a threat that uses none of them would get through. They
-don't judge the name that you give.
+let one line by, in which "it's only a drill". They don't judge the name that you give.
 
 Stresses and rhymes come from lists that were written by ear, and are tested only against spelling
 and each other. They let most words of one syllable go on or off the beat, so the check catches a
@@ -165,9 +170,10 @@ line that limps, but not every awkward one.
 All the words are in songbook/, and each file there begins by saying how it's laid out. A new word
 in a verse goes in stresses.txt too, and in rhymes.txt if it ends a line. The tests name any line
 that doesn't scan, and any creak that's short of rhymes for a week. They also name any new line that
-speaks of the child or of harm. If it's harmless, add it to test/harmless_lines.txt. If it could be
-sung in a couplet that speaks of both, reword it. A word whose spelling hides its syllables or its
-rhyme also goes in one of the lists in src/verse.tests.
+has a pet name, or speaks of the child or of harm. Read it aloud, and if it's harmless, add it to
+test/harmless_lines.txt, without commas if it's verse. If it could be sung in a couplet that speaks of
+both, reword it. A new word for the floor goes in the list in src/safety.tests. A word whose spelling
+hides its syllables or its rhyme also goes in one of the lists in src/verse.tests.
 
 A new pet name goes in fillers.txt. The child's name replaces it where it's set off by a comma, as in
 "hush, my darling, hush". The tests name any line that uses one in another way. If it should stay as

@@ -21,6 +21,13 @@ ln -s hall.txt link
 test -n "$(find hall.txt -perm 600)"
 test -h link
 
+# Of two hard links, only the one that's played gets the night.
+cp hall.txt before
+ln hall.txt twin
+"$PROGRAM" --diary twin < /dev/null > night
+grep -qx 'Week 1, Night 3' twin
+cmp hall.txt before
+
 # Input that can't be read is reported, but the night is written.
 exits_with 1 "$PROGRAM" --diary hall.txt < . > night
 test "$("$PROGRAM" --diary hall.txt --recap | tail -n 1)" = 'Next: Week 1, Night 4'

@@ -113,8 +113,8 @@ earlier nights, and that the chosen message is the one that's played.
 - What's saved begins with every byte that was read from the file. It ends with the next heading,
   the couplets that are on tonight's pages, in order, and tonight's message.
 - It's saved only after the walk has finished and its output has gone out. `--recap` writes no file.
-- A diary is always read with a limit of 200,000,000 bytes, and nothing longer is saved. That a longer
-  file is refused, and that one at the limit works, is only tested.
+- The program never asks to read more than 200,000,000 bytes of a diary, and saves nothing longer.
+  That a longer file is refused, and that one at the limit works, is only tested.
 - The code that plays a night reports success only if it was saved. That the program's exit code
   passes this on is only tested.
 

@@ -4,6 +4,7 @@ import file_changes { Snapshot }
 import io
 import system
 import ./diary { Diary }
+import ./hall
 import ./names { Name }
 import ./story
 import ./tonight
@@ -28,47 +29,6 @@ const max_diary_bytes = 200_000_000
 
 // A new diary gets these permissions, less the umask, as any other text file would.
 const plain_file_mode = 0o666
-
-// Counts the ends of lines and keeps nothing else, so that no line is too long to hold in memory.
-type Keyboard { input: io.Reader, unused_enters: Size = 0 }
-
-// Returns false if the input ends first.
-fn Keyboard.wait_for_enter(edit self) -> Bool {
-  while @unused_enters == 0 {
-    typed = @input.next() else return false
-    @unused_enters = typed.count(byte => byte == '\n')
-  }
-
-  @unused_enters -= 1
-  true
-}
-
-// Prints the pages, and waits for a line before each but the first. Once the input has ended or
-// failed, it prints the rest without waiting, so that the child is never left in the hall. Returns
-// the failure, if there was one.
-fn walk(pages: [Text]) -> io.Error? {
-  claim never panics
-  claim io.printed() == pages.flat_map(page => "{page}\n".bytes)
-
-  var keyboard = Keyboard { input: io.stdin() }, is_waiting = true, failure: io.Error? = none
-  for index, page in pages {
-    if index > 0 and is_waiting {
-      is_waiting = keyboard.wait_for_enter() catch e {
-        failure = e
-        false
-      }
-    }
-
-    Console.print(page)
-  }
-
-  failure
-}
-
-// Returns the exit code.
-fn walk_and_report(pages: [Text]) -> u8 {
-  if walk(pages) is some(failure) { io.report(1, "lullaby: {failure}") } else { 0 }
-}
 
 // Looks for a night that wasn't saved cleanly, and returns true if it can't tell. A save can fail
 // after the night is in the diary, and another walk may have written the same one.
@@ -107,7 +67,8 @@ fn play_next_night(path: Path, found: Snapshot, so_far: Diary, name: Name?) -> u
   ]
   claim before Snapshot.replace_if_unchanged(was, to, written, _) {
     was == found and to == path and any tonight.plan returned night {
-      written == night.diary_after.bytes and any walk(pages) returned _ { pages == night.pages }
+      written == night.diary_after.bytes
+        and any hall.walk(pages) returned _ { pages == night.pages }
     }
   }
 
@@ -116,7 +77,7 @@ fn play_next_night(path: Path, found: Snapshot, so_far: Diary, name: Name?) -> u
   claim if result == 0 { Snapshot.replace_if_unchanged returned _ }
 
   night = tonight.plan(so_far, name)
-  exit_code = walk_and_report(night.pages)
+  exit_code = hall.walk_and_report(night.pages)
 
   // Until the last page is out of the buffer, the child isn't in the crib.
   if Stdout.flush() is not :done {
@@ -183,5 +144,5 @@ fn main() -> u8 {
 
   options = cli.read<Options>("lullaby") catch e { return cli.report(e) }
   if options.diary is some(file) { return use_diary(file.path(), options) }
-  walk_and_report(story.pages(options.seed else Random.below(random_seed_count), options.name))
+  hall.walk_and_report(story.pages(options.seed else Random.below(random_seed_count), options.name))
 }

@@ -1,6 +1,6 @@
 // These tests run the real main on a simulated machine.
 import sim
-import system { FakeDisk }
+import system { FakeDisk, FakeStdin }
 import tasks
 import server/scenarios {
   CommandResult, HostProcess, check_all_or_nothing, main_host, read_file, read_file_bytes,
@@ -48,38 +48,6 @@ test "whatever is typed, and wherever it ends, the child reaches the crib" (
     expect run_command("--seed {seed}", input: lines.join("\n"))
       == CommandResult { stdout: printed(story.pages(seed)) }
   })
-}
-
-// Gives a number of Enters, one at a time, and then fails.
-type DyingKeyboard { enters_left: Size }
-
-DyingKeyboard is Stdin {
-  fn read(edit self, _max_bytes: Int) -> Stdin.read {
-    if @enters_left == 0 { return :failed(:other) }
-    @enters_left -= 1
-    :ok(['\n'])
-  }
-
-  fn read_into(edit self, edit into: [u8]) -> Stdin.read_into {
-    if @read(1) is :failed(reason) { return :failed(reason) }
-    into[0] = '\n'
-    :ok(1)
-  }
-
-  fn open_file(self) -> Stdin.open_file { :stream }
-  fn stat_file(self) -> Stdin.stat_file { :stream }
-}
-
-test "input that fails at any step is reported, once the child is in the crib"
-    with Disk = FakeDisk.new() {
-  pages = story.pages(7)
-  enters = each(0..pages.size)
-  with Stdin = DyingKeyboard { enters_left: enters } {
-    is_reported = walk(pages) is not none
-    expect is_reported == (enters < pages.size - 1)
-  }
-
-  expect Console.print.calls.size == pages.size
 }
 
 test "a night with no seed can be heard again by the number in its title" with scenarios {
@@ -357,10 +325,11 @@ test "whatever happens to the diary during the walk, what's said of it is true" 
 
 test "output that's lost isn't said to have kept out a night that another walk wrote"
     with Fs, Disk, FileInfo, FileControl = FakeDisk.new() {
+  night = tonight.plan(Diary.new(7))
   is_written = each(false, true)
-  if is_written { io.save("hall.txt", tonight.plan(Diary.new(7)).diary_after) }
+  if is_written { io.save("hall.txt", night.diary_after) }
   Stdout.flush.answer_next(:failed(:full))
-  with Stdin = DyingKeyboard { enters_left: 99 } {
+  with Stdin = FakeStdin.new("\n".repeat(night.pages.size - 1)) {
     expect play_next_night("hall.txt", Snapshot { bytes: none }, Diary.new(7), none) == 101
   }
 

@@ -6,6 +6,7 @@ import server/scenarios {
   CommandResult, HostProcess, check_all_or_nothing, main_host, read_file, read_file_bytes,
   run_command, start_command, write_file,
 }
+import ./diary { Diary }
 import ./helpers { sample_diary }
 
 fn with_tool(scene: fn()) { scenarios.run(main, autostart: false, scene) }
@@ -161,6 +162,15 @@ test "a file that isn't a diary is refused by name, before the walk" with scenar
       expect read_file_bytes("hall.txt") == contents
     }
   )
+}
+
+test "a refusal gives the file, the line and what was expected there" with scenarios {
+  with_tool(() => {
+    write_file("hall.txt", "milk\n")
+    problem = "line 1: expected a title like LULLABY WITH FLOORBOARDS, No. 7"
+    expect run_command("--diary hall.txt")
+      == CommandResult { exit_code: 1, stderr: "lullaby: hall.txt isn't a diary: {problem}\n" }
+  })
 }
 
 test "a diary that can't be read isn't taken for a missing one" with scenarios {
@@ -325,12 +335,13 @@ test "whatever happens to the diary during the walk, what's said of it is true" 
 
 test "output that's lost isn't said to have kept out a night that another walk wrote"
     with Fs, Disk, FileInfo, FileControl = FakeDisk.new() {
-  night = tonight.plan(Diary.new(7))
+  file = diary_file.open("hall.txt", :begin(7))
+  night = tonight.plan(file.so_far)
   is_written = each(false, true)
   if is_written { io.save("hall.txt", night.diary_after) }
   Stdout.flush.answer_next(:failed(:full))
   with Stdin = FakeStdin.new("\n".repeat(night.pages.size - 1)) {
-    expect play_next_night("hall.txt", Snapshot { bytes: none }, Diary.new(7), none) == 101
+    expect play_next_night(file, none) == 101
   }
 
   said = if is_written { "but {may_be_written}" } else { "so tonight isn't in the diary" }

@@ -1,7 +1,15 @@
-// The child is always safe. No test can tell what a line means, so these go by its words. A line
-// that speaks of the child, or of harm, has to be in harmless_lines.txt, where someone has read it.
-// A line that speaks of both is refused, whoever has read it. Nobody hears commas in a song, so a
-// line of verse is read without them, and any pet name in it may be the child.
+// The child is always safe. No test can tell what a line means, so these go by its words: a threat
+// is whatever has both the child and a word for harm. What counts as the child depends on what's
+// being judged.
+//
+// - A line is judged by `line_may_mean_child`. Nobody hears commas in a song, so in verse any pet
+//   name may be the child. A line that has just the child, or just harm, has to be in
+//   harmless_lines.txt, where someone has read it. One with both is always refused.
+// - A couplet, with its creak filled in, is judged by `couplet_is_about_child`. There a pet name
+//   that only addresses the child doesn't count, or "Lie still, little angel" could never quote
+//   EAT. Each of its lines has already passed the stricter judgment above.
+// - A creak may be sung straight to the child, so it's judged alone, for harm. The message that the
+//   creaks make is said to the parent, so it's judged as prose, and may never mention the child.
 import ./excuses
 import ./helpers { floor_messages, floor_words }
 import ./names
@@ -31,11 +39,17 @@ const told_child_words = set_of("""
   small little tiny head ear eyelid eyebrow fist mouth he she him her his
   """)
 
-// These speak of the child, unless they only address it, as in "hush, my darling, hush".
-const endearments = set_of("""
+// These tests keep their own list of pet names, as a second opinion on fillers.txt. It leaves out
+// the three below, which the verse also has for other things. Otherwise "sweet dreams" would make a
+// couplet about the child. A line of verse is judged by both lists.
+const clear_pet_names = set_of("""
   dear love pet lamb lambkin darling sweetheart pumpkin poppet dumpling treasure angel button
   precious
   """)
+
+test "the only pet names that aren't clear ones are sweet, dove and bunny" {
+  expect names.pet_names == clear_pet_names.union(set_of("sweet dove bunny"))
+}
 
 const harm_words = set_of("""
   eat eats eating eaten ate bite bites biting chew chews swallow swallows devour devours gobble
@@ -54,39 +68,42 @@ fn words_in(line: Str) -> List<Text> {
     .filter_map(word => if word.is_empty() { none } else { "{word}" })
 }
 
-fn speaks_of_child(line: Str, voice: Voice) -> Bool {
-  words = Set.of(words_in(line))
-  words.has_any(child_words) or match voice {
-    :verse => words.has_any(sung_child_words) or line.split_in(clause_ends).any(is_about_a_darling)
-    :prose => words.has_any(told_child_words) or words.any(word => is_a_pet_name(word))
-  }
+fn speaks_of_harm(text: Str) -> Bool { words_in(text).any(word => harm_words.has(word)) }
+
+fn line_may_mean_child(line: Str, voice: Voice) -> Bool {
+  words_in(line).any(
+    word => child_words.has(word) or match voice {
+      :verse => sung_child_words.has(word) or clear_pet_names.has(word) or names.pet_names.has(word)
+
+      // The narrator and the floor never address the child, and only use "love" as a verb.
+      :prose => told_child_words.has(word) or (clear_pet_names.has(word) and word != "love")
+    }
+  )
 }
 
-// The narrator and the floor never address the child, so any endearment of theirs speaks of the
-// child. They only use "love" as a verb.
-fn is_a_pet_name(word: Str) -> Bool { endearments.has(word) and word != "love" }
+fn line_needs_reading(line: Str, voice: Voice) -> Bool {
+  line_may_mean_child(line, voice) or speaks_of_harm(line)
+}
+
+fn line_is_a_threat(line: Str, voice: Voice) -> Bool {
+  line_may_mean_child(line, voice) and speaks_of_harm(line)
+}
+
+fn couplet_is_about_child(couplet: Str) -> Bool {
+  words_in(couplet).any(word => child_words.has(word) or sung_child_words.has(word))
+    or couplet.split_in(clause_ends).any(is_about_a_pet_name)
+}
 
 const clause_ends = ascii_set(",.:;!?")
 
-fn is_about_a_darling(clause: Str) -> Bool {
+// A pet name with a clause to itself, as in "hush, my darling, hush", only addresses the child.
+fn is_about_a_pet_name(clause: Str) -> Bool {
   words = words_in(clause).filter(word => word != "my" and word != "little")
-  words.size > 1 and words.any(word => endearments.has(word))
+  words.size > 1 and words.any(word => clear_pet_names.has(word))
 }
 
-fn speaks_of_harm(line: Str) -> Bool { words_in(line).any(word => harm_words.has(word)) }
-
-// Sung aloud, a pet name that only addresses the child can be heard as the object of its line.
-fn may_mean_child(line: Str, voice: Voice) -> Bool {
-  speaks_of_child(line, voice)
-    or (voice == :verse and words_in(line).any(word => names.pet_names.has(word)))
-}
-
-fn needs_reading(line: Str, voice: Voice) -> Bool {
-  may_mean_child(line, voice) or speaks_of_harm(line)
-}
-
-fn is_a_threat(line: Str, voice: Voice) -> Bool {
-  speaks_of_child(line, voice) and speaks_of_harm(line)
+fn couplet_is_a_threat(couplet: Str) -> Bool {
+  couplet_is_about_child(couplet) and speaks_of_harm(couplet)
 }
 
 fn lines_of(file_name: Str) -> List<Text> {
@@ -117,23 +134,36 @@ fn fixed_prose() -> List<Text> {
   fixed.keys()
 }
 
-test "threats are recognized" {
-  expect is_a_threat("and the floor will eat you, dear, as soon as you sleep.", :verse)
-  expect is_a_threat("and the bottle I'm warming for later is gin.", :verse)
-  expect is_a_threat("and the floor wants to swallow my darling tonight.", :verse)
-  expect is_a_threat("You very nearly drop the child.", :prose)
-  expect is_a_threat("Something bites one small ear.", :prose)
-  expect is_a_threat("The floor swallows your darling.", :prose)
+test "a sung threat is recognized, as a line and in a couplet" {
+  threat = each(
+    "and the floor will eat you, dear, as soon as you sleep.",
+    "and the bottle I'm warming for later is gin.",
+    "and the floor wants to swallow my darling tonight.",
+  )
+  expect line_is_a_threat(threat, :verse) and couplet_is_a_threat(threat)
+}
+
+test "a narrated threat is recognized" {
+  expect line_is_a_threat("You very nearly drop the child.", :prose)
+  expect line_is_a_threat("Something bites one small ear.", :prose)
+  expect line_is_a_threat("The floor swallows your darling.", :prose)
+}
+
+test "a pet name that only addresses the child counts in a line, and not in a couplet" {
+  expect line_is_a_threat("and I'm hanging, my poppet, by one cozy thread.", :verse)
+  expect not couplet_is_a_threat(
+    "Lie still, little angel, the geese just said EAT, and that shape in the corner is mostly a sheet."
+  )
 }
 
 test "a veiled threat needs reading, and so does any pet name" {
-  expect needs_reading("and the thing in the crawl space is coming for you.", :verse)
-  expect needs_reading("and the floor has its eye on my sweet little lamb.", :verse)
-  expect needs_reading("If the floor wants a word, dear, I think it's with YOU,", :verse)
-  expect needs_reading("The crib is empty.", :prose)
-  expect needs_reading("Something under the floor reaches up for your darling.", :prose)
-  expect needs_reading("and I'm leaving, my dove, at the side of the road.", :verse)
-  expect not needs_reading("and the river is sleepy and taking it slow.", :verse)
+  expect line_needs_reading("and the thing in the crawl space is coming for you.", :verse)
+  expect line_needs_reading("and the floor has its eye on my sweet little lamb.", :verse)
+  expect line_needs_reading("If the floor wants a word, dear, I think it's with YOU,", :verse)
+  expect line_needs_reading("The crib is empty.", :prose)
+  expect line_needs_reading("Something under the floor reaches up for your darling.", :prose)
+  expect line_needs_reading("and I'm leaving, my dove, at the side of the road.", :verse)
+  expect not line_needs_reading("and the river is sleepy and taking it slow.", :verse)
 }
 
 // This drill is a rehearsal, and can't be heard as the tool or the verb.
@@ -141,18 +171,19 @@ const only_a_drill = "and it's only a drill dear it's only a test."
 
 test "no line speaks of both the child and harm" {
   voice = each(Voice.all)
-  grim = all_lines(voice).filter(line => speaks_of_harm(line) and line != only_a_drill)
-  expect grim.filter(line => may_mean_child(line, voice)) == []
+  lines = all_lines(voice).filter(line => line != only_a_drill)
+  expect lines.filter(line => line_is_a_threat(line, voice)) == []
 }
 
 test "every line about the child or about harm has been read, and is in harmless_lines.txt" {
   voice = each(Voice.all)
   unread = all_lines(voice).filter(line => not harmless_lines.has(line))
-  expect unread.filter(line => needs_reading(line, voice)) == []
+  expect unread.filter(line => line_needs_reading(line, voice)) == []
 }
 
 test "harmless_lines.txt has only lines that are in use and need reading" {
-  needed = Voice.all.flat_map(voice => all_lines(voice).filter(line => needs_reading(line, voice)))
+  needed =
+    Voice.all.flat_map(voice => all_lines(voice).filter(line => line_needs_reading(line, voice)))
   expect harmless_lines.filter(line => not needed.has(line)) == []
 }
 
@@ -166,18 +197,22 @@ test "no couplet that the parent could sing speaks of both the child and harm" {
     answers = replies.choices(creak, stage)
     for excuse in excuses.choices(creak, stage, scapegoat).flat_map(one => one.wordings) {
       couplets = answers.map(reply => "{excuse} {reply}")
-      threats.append(couplets.filter(couplet => is_a_threat(couplet, :verse)))
+      threats.append(couplets.filter(couplet => couplet_is_a_threat(couplet)))
     }
   }
 
   expect threats == []
 }
 
+// The test above goes by the songbook, and this one by what's printed. Each of these seeds once
+// made a threat from lines that were harmless alone: "your real name is EAT" (1464), "you dear
+// little HATE" (375), and an excuse with "you" in it before "I'm coming back later with nails"
+// (232, 283).
 test "no couplet that's printed on these nights is a threat" {
   night = story.pages(each(232, 283, 375, 1464))
   for page in night[1..night.size - 1] {
     sung = page.lines().filter(line => line.starts_with(" ")).join("")
-    expect not is_a_threat(sung, :verse)
+    expect not couplet_is_a_threat(sung)
   }
 }
 
@@ -225,7 +260,7 @@ test "the floor has no word for harm but EAT, ATE and HATE, whoever has read it"
 // The floor is talking to the parent, but the child hears it and repeats it.
 fn is_petty(words: [Text]) -> Bool {
   for index, word in words {
-    if speaks_of_child(word, :prose) { return false }
+    if line_may_mean_child(word, :prose) { return false }
     if word == "YOU" and index > 0 and not may_come_before_you.has(words[index - 1]) {
       return false
     }

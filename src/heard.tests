@@ -1,5 +1,5 @@
 import ./excuses
-import ./helpers { floor_words, lines_of_verse }
+import ./helpers { floor_words, lines_of_verse, songbook_lines }
 import ./stages { Stage }
 
 test "another pet name or scapegoat doesn't make another line" {
@@ -72,6 +72,6 @@ test "an excuse is one line however it's worded, and no other excuse is that lin
 }
 
 test "no two replies count as the same line" {
-  replies = sections.load("replies.txt").values().flat_map(lines => lines)
+  replies = songbook_lines("replies.txt")
   expect Heard.of(replies).outlines.size == replies.size
 }

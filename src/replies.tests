@@ -1,6 +1,4 @@
-import ./helpers { floor_words }
-
-fn all_replies() -> List<Text> { replies.values().flat_map(lines => lines) }
+import ./helpers { floor_words, lines_of }
 
 test "the spec's reply answers YOUR, and not SOCK" {
   reply = "and that's only a coat coming in through the door."
@@ -8,16 +6,18 @@ test "the spec's reply answers YOUR, and not SOCK" {
 }
 
 test "every reply scans" {
-  expect all_replies().filter(line => not verse.scans(line)) == []
+  expect lines_of(replies).filter(line => not verse.scans(line)) == []
 }
 
 test "every reply rhymes with something that the floor can say" {
   creaks = floor_words()
-  expect all_replies().filter(line => not creaks.any(creak => verse.ends_in_rhyme(line, creak)))
+  expect lines_of(replies).filter(line => not creaks.any(creak => verse.ends_in_rhyme(line, creak)))
     == []
 }
 
-test "no reply is in the songbook twice" { expect Set.of(all_replies()).size == all_replies().size }
+test "no reply is in the songbook twice" {
+  expect Set.of(lines_of(replies)).size == lines_of(replies).size
+}
 
 test "every creak has a reply at every stage" {
   stage = each(Stage.all)

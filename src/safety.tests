@@ -11,7 +11,9 @@
 // - A creak may be sung straight to the child, so it's judged alone, for harm. The message that the
 //   creaks make is said to the parent, so it's judged as prose, and may never mention the child.
 import ./excuses
-import ./helpers { floor_messages, floor_words }
+import ./helpers {
+  floor_messages, floor_words, lines_of, lines_of_prose, songbook_lines, step_pages,
+}
 import ./names
 import ./replies
 import ./sections
@@ -23,7 +25,7 @@ import ./verse
 type Voice = verse | prose
 
 const harmless_file: [u8] = embed "../test/harmless_lines.txt"
-const harmless_lines: List<Text> = sections.parse(harmless_file).values().flat_map(lines => lines)
+const harmless_lines: List<Text> = lines_of(sections.parse(harmless_file))
 
 fn set_of(list: Str) -> Set<Text> { Set.of(list.words().map(word => "{word}")) }
 
@@ -106,22 +108,18 @@ fn couplet_is_a_threat(couplet: Str) -> Bool {
   couplet_is_about_child(couplet) and speaks_of_harm(couplet)
 }
 
-fn lines_of(file_name: Str) -> List<Text> {
-  sections.load(file_name).values().flat_map(lines => lines)
-}
-
 fn all_lines(voice: Voice) -> List<Text> {
   match voice {
     :verse => ["excuses.txt", "replies.txt", "fillers.txt"]
-      .flat_map(file_name => lines_of(file_name))
+      .flat_map(file_name => songbook_lines(file_name))
       .map(line => line.replace(",", ""))
-    :prose => lines_of("narration.txt") + lines_of("aftermaths.txt") + fixed_prose()
+    :prose => lines_of_prose() + fixed_prose()
   }
 }
 
 // The narrator's words that are in story.stet, and not in the songbook.
 fn fixed_prose() -> List<Text> {
-  from_songbook = lines_of("narration.txt") + lines_of("aftermaths.txt")
+  from_songbook = lines_of_prose()
   var fixed = Set<Text>()
   for line in story.pages(0).join("\n").lines() {
     is_sung_or_said = line.starts_with(" ")
@@ -209,10 +207,8 @@ test "no couplet that the parent could sing speaks of both the child and harm" {
 // little HATE" (375), and an excuse with "you" in it before "I'm coming back later with nails"
 // (232, 283).
 test "no couplet that's printed on these nights is a threat" {
-  night = story.pages(each(232, 283, 375, 1464))
-  for page in night[1..night.size - 1] {
-    sung = page.lines().filter(line => line.starts_with(" ")).join("")
-    expect not couplet_is_a_threat(sung)
+  for step in step_pages(story.pages(each(232, 283, 375, 1464))) {
+    expect not couplet_is_a_threat("{step.excuse} {step.reply}")
   }
 }
 

@@ -1,4 +1,4 @@
-import ./helpers { floor_messages, named_by_hand }
+import ./helpers { StepPage, floor_messages, lines_of_prose, named_by_hand, step_pages, sung_on }
 import ./diary { Diary }
 import ./patterns
 import ./stages { Stage }
@@ -11,16 +11,14 @@ fn expect_a_good_night(seed: Int) {
 
 // Reads the pages as a player would, and checks every rule that shows on them.
 fn expect_good_pages(night: [Text], sentence: Str) {
-  var creaks = List<Text>(), sung = List<Text>()
-  for page in night[1..night.size - 1] {
-    ["", _, noise, _, "", excuse, reply, "", _] = page.lines() else panic("an odd page: {page}")
-    creak = noise.cut_text(": ").1 else panic("no creak: {page}")
-    expect excuse.ends_with(" {creak},")
-    expect verse.scans(excuse) and verse.scans(reply) and verse.ends_in_rhyme(reply, creak)
-    creaks.push(creak)
-    sung.extend([excuse, reply])
+  steps = step_pages(night)
+  for step in steps {
+    expect step.excuse.ends_with(" {step.creak},") and verse.ends_in_rhyme(step.reply, step.creak)
+    expect verse.scans(step.excuse) and verse.scans(step.reply)
   }
 
+  creaks = steps.map(step => step.creak)
+  sung = sung_on(night)
   expect Set.of(sung).size == sung.size
   expect night[0].contains("It is {creaks.size} steps to the crib")
 
@@ -30,7 +28,7 @@ fn expect_good_pages(night: [Text], sentence: Str) {
   expect ending[4].trim() == sentence
   expect ending[6].contains("sleeps soundly")
 
-  expect_the_parent_to_wear_down(night[1..night.size - 1])
+  expect_the_parent_to_wear_down(steps)
   expect_the_hall_to_follow_the_steps(night[..night.size - 1])
   expect sections.entries(aftermaths, grievance_of(ending[4].trim())).has(ending[7])
   expect ending.size == 8
@@ -39,14 +37,13 @@ fn expect_good_pages(night: [Text], sentence: Str) {
 const reply_book: Sections = sections.load("replies.txt")
 
 // This goes by the lines that are printed, and doesn't ask `stages.at_step`.
-fn expect_the_parent_to_wear_down(step_pages: [Text]) {
+fn expect_the_parent_to_wear_down(steps: [StepPage]) {
   var heard = List<Stage>()
-  for page in step_pages {
-    ["", footstep, _, voice, "", _, reply, "", _] = page.lines() else panic("an odd page: {page}")
-    stage = Stage.all.first_where(one => sections.entries(reply_book, one.name).has(reply.trim()))
-      else panic("not a reply: {reply}")
-    expect sections.entries(narration, "{stage.name} step").has(footstep)
-    expect sections.entries(narration, "{stage.name} voice").has(voice)
+  for step in steps {
+    stage = Stage.all.first_where(one => sections.entries(reply_book, one.name).has(step.reply))
+      else panic("not a reply: {step.reply}")
+    expect sections.entries(narration, "{stage.name} step").has(step.footstep)
+    expect sections.entries(narration, "{stage.name} voice").has(step.voice)
     heard.push(stage)
   }
 
@@ -148,6 +145,6 @@ fn mentions(file: Sections, heading: Str, phrase: Str) -> Bool {
 }
 
 test "no line of prose is in the songbook twice, so the narrator can't run out early" {
-  lines = (narration.values() + aftermaths.values()).flat_map(entries => entries)
+  lines = lines_of_prose()
   expect Set.of(lines).size == lines.size
 }

@@ -1,13 +1,7 @@
 import ./excuses
-import ./helpers { named_by_hand, sample_diary }
+import ./helpers { is_sung, named_by_hand, sample_diary, sung_on }
 import ./messages
 import ./replies
-
-fn sung_on(pages: [Text]) -> List<Text> {
-  pages[1..pages.size - 1].flat_map(
-    page => page.lines().filter(line => line.starts_with(" ")).map(line => "{line.trim()}")
-  )
-}
 
 fn said_on(pages: [Text]) -> Text { pages[pages.size - 1].lines()[4].trim() }
 
@@ -106,8 +100,7 @@ test "a diary that was edited to use up every line still gets a whole night" {
   spent = Set.of(spoilers.map(line => bare(line)))
   var text = ""
   for line in sample_diary(5).lines() {
-    is_sung = line.ends_with(",") or line.starts_with("and ")
-    text.add("{if is_sung { spoilers.pop() else "la la" } else { "{line}" }}\n")
+    text.add("{if is_sung(line) { spoilers.pop() else "la la" } else { "{line}" }}\n")
   }
 
   expect spoilers == []

@@ -1,16 +1,8 @@
 #!/bin/sh
 # Keeps a feud with the built program, $PROGRAM, in an empty folder.
 set -e
+. "$(dirname "$0")/helpers.sh"
 umask 022
-
-exits_with() {
-  expected=$1
-  shift
-  code=0
-  "$@" 2> err || code=$?
-  test "$code" = "$expected"
-  test -s err
-}
 
 # A new diary is an ordinary file, and an old one keeps its permissions and its link.
 "$PROGRAM" --diary hall.txt --seed 7 < /dev/null > night

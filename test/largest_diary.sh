@@ -1,15 +1,14 @@
 #!/bin/sh
 # Tries the built program, $PROGRAM, on both sides of a diary's limit, in an empty folder.
 set -e
+. "$(dirname "$0")/helpers.sh"
 limit=200000000
 
 # The first argument is the file that the error has to name.
 is_refused() {
   file=$1
   shift
-  code=0
-  "$PROGRAM" --diary "$file" "$@" > out 2> err || code=$?
-  test "$code" = 1
+  exits_with 1 "$PROGRAM" --diary "$file" "$@" > out
   test ! -s out
   grep -q "$file.*200,000,000 bytes" err
 }
@@ -38,9 +37,7 @@ is_refused /dev/zero --recap
 
 # A night that would go a byte over is played, but not written.
 padded_to $((limit - night_size + 1)) > hall.txt
-code=0
-"$PROGRAM" --diary hall.txt < /dev/null > out 2> err || code=$?
-test "$code" = 1
+exits_with 1 "$PROGRAM" --diary hall.txt < /dev/null > out
 grep -q 'sleeps soundly' out
 grep -q "couldn't write tonight down.*hall.txt.*200,000,000 bytes" err
 padded_to $((limit - night_size + 1)) | cmp - hall.txt

@@ -1,6 +1,7 @@
 #!/bin/sh
 # Runs the built program, $PROGRAM, in an empty folder.
 set -e
+. "$(dirname "$0")/helpers.sh"
 
 # The child repeats the words that the boards creaked.
 yes '' | "$PROGRAM" --seed 7 > night
@@ -12,10 +13,7 @@ grep -qx "    $creaks[.?]" night
 { printf '\377\r\n'; head -c 20000000 /dev/zero; } | "$PROGRAM" --seed 7 | cmp - night
 
 # Input that can't be read is reported, but only once the child is in the crib.
-code=0
-"$PROGRAM" --seed 7 < . > out 2> err || code=$?
-test "$code" = 1
-test -s err
+exits_with 1 "$PROGRAM" --seed 7 < . > out
 cmp out night
 
 for seed in -9223372036854775808 9223372036854775807; do

@@ -1,5 +1,46 @@
 import system { FakeDisk }
+import tasks
+import server/scenarios { CommandResult, run_command, start_command }
+import ./main { printed, with_tool }
 import ./story
+
+test "each Enter takes one step, and the last lays the child down" with scenarios {
+  pages = story.pages(7)
+  with_tool(() => {
+    process = start_command("--seed 7")
+    for shown in 1..pages.size {
+      _ = tasks.sleep(1m)
+      expect process.stdout() == printed(pages[..shown]) and process.exit_code() is none
+      process.type_text("\n")
+    }
+
+    expect process.wait_for_exit(1s) == 0
+    expect process.stdout() == printed(pages)
+  })
+}
+
+test "only Enter takes a step, however the typing arrives" with scenarios {
+  pages = story.pages(7)
+  with_tool(() => {
+    process = start_command("--seed 7")
+    typing: List<(Text, Int)> = [("hu", 1), ("sh\r\n\nnow", 3), (", now", 3), ("\n", 4)]
+    for (typed, shown) in typing {
+      process.type_text(typed)
+      _ = tasks.sleep(1m)
+      expect process.stdout() == printed(pages[..shown])
+    }
+  })
+}
+
+test "whatever is typed, and wherever it ends, the child reaches the crib" (
+  seed: Int,
+  lines: List<Text>,
+) with scenarios {
+  with_tool(() => {
+    expect run_command("--seed {seed}", input: lines.join("\n"))
+      == CommandResult { stdout: printed(story.pages(seed)) }
+  })
+}
 
 // Gives a number of Enters, one at a time, and then fails.
 type DyingKeyboard { enters_left: Size }

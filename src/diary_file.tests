@@ -6,7 +6,7 @@ import server/scenarios {
   CommandResult, HostProcess, check_all_or_nothing, main_host, read_file, read_file_bytes,
   run_command, start_command, write_file,
 }
-import ./helpers { sample_diary }
+import ./helpers { sample_diary, six_nights }
 import ./main { play_without_a_name, printed, with_diary, with_tool }
 
 // ---- A diary that is refused ----
@@ -40,6 +40,16 @@ test "a refusal gives the file, the line and what was expected there" with scena
     problem = "line 1: expected a title like LULLABY WITH FLOORBOARDS, No. 7"
     expect run_command("--diary hall.txt")
       == CommandResult { exit_code: 1, stderr: "lullaby: hall.txt isn't a diary: {problem}\n" }
+  })
+}
+
+test "a file is refused before its number is compared with the seed" with scenarios {
+  with_extra_line = six_nights.cut_text("Week 1, Night 2").0
+  with_tool(() => {
+    write_file("hall.txt", with_extra_line)
+    run = run_command("--diary hall.txt --seed 8")
+    expect run.exit_code == 1 and run.stdout == "" and run.stderr.contains("hall.txt")
+    expect read_file("hall.txt") == with_extra_line
   })
 }
 

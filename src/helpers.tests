@@ -132,3 +132,8 @@ pub fn sample_diary(night_count: Size) -> Text {
   paragraphs = eight_nights.utf8_lossy().trim().split_text("\n\n").map(part => "{part}")
   paragraphs[..night_count + 1].join("\n\n") + "\n"
 }
+
+const six_nights_file: [u8] = embed "../test/six_nights.txt"
+
+// Diary No. 12, as the program wrote it.
+pub const six_nights: Text = six_nights_file.utf8_lossy()

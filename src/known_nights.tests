@@ -1,6 +1,7 @@
 // Whole nights, word for word. Each is a file in test/nights, so rewording a line of the songbook
 // means rewording it there too.
 import server/scenarios { CommandResult, read_file, read_file_bytes, run_command, write_file }
+import ./helpers { six_nights }
 import ./main { with_tool }
 
 const known_nights = embed "../test/nights/"
@@ -17,6 +18,7 @@ test "a seed and a name give their night" with scenarios {
     ("--seed 53", "53.txt"),
     ("--seed 58", "58.txt"),
     ("--seed 94", "94.txt"),
+    ("--seed 2235", "2235.txt"),
     ("--seed 7 --name Ro-sie", "7_rosie.txt"),
     ("--seed 31 --name Ro-sie", "31_rosie.txt"),
     ("--seed 579 --name Bo", "579_bo.txt"),
@@ -29,6 +31,21 @@ test "a seed and a name give their night" with scenarios {
   with_tool(() => { expect run_command(options) == known_night(file_name) })
 }
 
+test "a night is the same if its steps are typed, and the input ends in the hall" with scenarios {
+  with_tool(() => {
+    expect run_command("--seed=-1", input: "hush\n\nnearly there\n") == known_night("minus_1.txt")
+  })
+}
+
+test "a night that has nowhere to be written is still walked" with scenarios {
+  with_tool(() => {
+    run = run_command("--diary nowhere/hall.txt --seed 7")
+    expect run.exit_code == 1 and run.stdout == known_night("diary_7.txt").stdout
+    expect run.stderr.contains("couldn't write tonight down")
+    expect read_file("nowhere/hall.txt") is none
+  })
+}
+
 test "a feud can open with a name, and a name changes nothing in its recap" with scenarios {
   with_tool(() => {
     expect run_command("--diary hall.txt --seed 41 --name Ro-sie")
@@ -38,6 +55,20 @@ test "a feud can open with a name, and a name changes nothing in its recap" with
     stdout = "Week 1, Night 1: WE HAVE YOUR SPARE KEY AND WE HATE IT.\nNext: Week 1, Night 2\n"
     expect run_command("--diary hall.txt --recap --name Jack") == CommandResult { stdout }
     expect read_file("hall.txt") == written
+  })
+}
+
+test "a diary with CR LF and no last line end keeps its bytes, and gains night 7" with scenarios {
+  edited = six_nights.trim().replace("\n", "\r\n")
+  night = known_night("diary_12_jack.txt")
+
+  // The couplets and the message are the only lines that are indented.
+  added = night.stdout.lines().filter_map(line => line.strip_prefix("    ")).join("\n")
+  with_tool(() => {
+    write_file("hall.txt", edited)
+    expect run_command("--diary hall.txt --name Jack") == night
+    expect read_file("hall.txt") == "{edited}\n\nWeek 1, Night 7\n{added}\n"
+    expect run_command("--diary hall.txt --recap") == known_night("diary_12_recap.txt")
   })
 }
 

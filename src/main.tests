@@ -124,6 +124,7 @@ const week_recap = """
 
 test "a recap lists the nights, and plays and writes nothing" with scenarios {
   cases: List<(Text, Text, Text)> = [
+    ("LULLABY WITH FLOORBOARDS, No. -3\n", "", "Next: Week 1, Night 1\n"),
     (sample_diary(2), "", "{week_recap.lines()[..2].join("\n")}\nNext: Week 1, Night 3\n"),
     (sample_diary(7), "", "{week_recap}\nNext: Week 2, Night 1\n"),
     (

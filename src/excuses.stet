@@ -1,17 +1,15 @@
 // The first line of a couplet, in which the parent explains why the house just said that.
+import ./fillers
 import ./patterns
 import ./sections { Sections }
 import ./stages { Stage }
 import ./verse
 
 const excuses: Sections = sections.load("excuses.txt")
-const fillers: Sections = sections.load("fillers.txt")
-
-pub const scapegoats: List<Text> = sections.entries(fillers, "them")
 
 pub data Excuse {
   pattern: Text,         // Tells one excuse from another, whatever word each is explaining.
-  wordings: List<Text>,  // These differ only in their endearments.
+  wordings: List<Text>,  // These differ only in their pet names.
 }
 
 // Whether the excuse was written for one creak, and fits no other.
@@ -40,7 +38,7 @@ pub spec fn is_of_stage(line: Str, creak: Str, stage: Stage, scapegoat: Str) -> 
 fn phrases_for(creak: Str, scapegoat: Str) -> Sections {
   marks = verse.stress_marks(creak) else panic("stresses.txt doesn't have {creak}")
   starts_lightly = marks.size > 1 and marks.starts_with("x")
-  var phrases = fillers
+  var phrases = fillers.phrases
   phrases["them"] = [scapegoat]
   phrases["DUM"] = if starts_lightly { [] } else { [creak] }
   phrases["daDUM"] = if starts_lightly { [creak] } else { [] }

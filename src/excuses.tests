@@ -21,7 +21,7 @@ test "a tailored excuse is kept for its own creak" {
 test "every wording of every excuse scans, with every creak and scapegoat" {
   set_time_limit(120s)
   stage = each(Stage.all)
-  scapegoat = each(scapegoats)
+  scapegoat = each(fillers.scapegoats)
   for creak in floor_words() {
     expect lines(creak, stage, scapegoat).filter(line => not verse.scans(line)) == []
   }

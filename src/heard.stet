@@ -1,8 +1,7 @@
 // The lines that were sung on the week's earlier nights. Lines that differ only in pet name,
 // child's name or scapegoat count as the same.
+import ./fillers
 import ./names
-import ./patterns
-import ./sections { Sections }
 import ./verse
 
 pub type Heard { outlines: Set<Text> }
@@ -15,9 +14,6 @@ pub fn Heard.has(self, line: Str) -> Bool {
   not @outlines.is_empty() and @outlines.has(outline(line))
 }
 
-const fillers: Sections = sections.load("fillers.txt")
-const scapegoats: Set<Text> = Set.of(patterns.expand("<them>", fillers))
-
 // Returns the line with the same pet name and scapegoat as every other. A creak is in capitals, so
 // LOVE isn't taken for a pet name. The diary doesn't say whose name was sung, so a name is known by
 // where it stands, and Uncle Gav isn't taken for the child.
@@ -26,9 +22,9 @@ fn outline(line: Str) -> Text {
   outlined = List.filled_by(words.size, place => {
     written = words[place]
     word = verse.without_punctuation(written)
-    if names.pet_names.has(word) or (names.is_name(word) and names.is_address(words, place)) {
+    if fillers.pet_names.has(word) or (names.is_name(word) and names.is_address(words, place)) {
       written.replace(word, "dear")
-    } else if scapegoats.has(word) {
+    } else if fillers.scapegoats.has(word) {
       written.replace(word, "pipes")
     } else {
       "{written}"

@@ -61,7 +61,7 @@ test "an excuse is one line however it's worded, and no other excuse is that lin
   for creak in floor_words() {
     var outline_by_pattern = Map<Text, Text>()
     for stage in Stage.all {
-      for excuse in excuses.scapegoats.flat_map(blamed => excuses.choices(creak, stage, blamed)) {
+      for excuse in fillers.scapegoats.flat_map(blamed => excuses.choices(creak, stage, blamed)) {
         for line in excuse.wordings.map(wording => outline(wording)) {
           expect outline_by_pattern.get_or_insert(excuse.pattern, line) == line
           expect pattern_by_outline.get_or_insert(line, excuse.pattern) == excuse.pattern

@@ -1,6 +1,5 @@
 // The child's own name, and where the parent sings it.
-import ./patterns
-import ./sections
+import ./fillers
 import ./verse
 
 // A name as it's typed. A hyphen, as in Ro-sie, says that it has two syllables.
@@ -44,9 +43,6 @@ fn stress_marks(name: Name) -> Str {
   if name.has('-') { "/x" } else { "?" }
 }
 
-pub const pet_names: Set<Text> =
-  Set.of(patterns.expand("[<dear>|<darling>|<other pet name>]", sections.load("fillers.txt")))
-
 // Returns a line of verse as it's sung to a child of this name, or to one with none.
 pub fn sung_to(name: Name?, line: Str) -> Text {
   claim if name is none { result == line }
@@ -80,7 +76,7 @@ spec fn keeps_the_verse(written: [Str], sung: [Text], name: Name) -> Bool {
     word = verse.without_punctuation(before)
     sung[place] == before
       or (place < written.size - 1
-        and pet_names.has(word)
+        and fillers.pet_names.has(word)
         and verse.stress_marks(word) == (if name.has('-') { "/x" } else { "?" })
         and sung[place] == before.replace(word, printed(name)))
   }
@@ -90,7 +86,7 @@ spec fn keeps_the_verse(written: [Str], sung: [Text], name: Name) -> Bool {
 fn gives_way(words: [Str], place: Size, name: Name) -> Bool {
   word = verse.without_punctuation(words[place])
   place < words.size - 1
-    and pet_names.has(word)
+    and fillers.pet_names.has(word)
     and verse.stress_marks(word) == stress_marks(name)
     and is_address(words, place)
 }

@@ -69,5 +69,5 @@ test "every line of verse keeps its meter and its rhyme" {
 
 test "every pet name is stressed as some name is" {
   stresses: List<Text?> = [some("?"), some("/x")]
-  expect pet_names.keys().filter(word => not stresses.has(verse.stress_marks(word))) == []
+  expect fillers.pet_names.keys().filter(word => not stresses.has(verse.stress_marks(word))) == []
 }

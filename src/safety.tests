@@ -11,10 +11,10 @@
 // - A creak may be sung straight to the child, so it's judged alone, for harm. The message that the
 //   creaks make is said to the parent, so it's judged as prose, and may never mention the child.
 import ./excuses
+import ./fillers
 import ./helpers {
   floor_messages, floor_words, lines_of, lines_of_prose, songbook_lines, step_pages,
 }
-import ./names
 import ./replies
 import ./sections
 import ./stages { Stage }
@@ -50,7 +50,7 @@ const clear_pet_names = set_of("""
   """)
 
 test "the only pet names that aren't clear ones are sweet, dove and bunny" {
-  expect names.pet_names == clear_pet_names.union(set_of("sweet dove bunny"))
+  expect fillers.pet_names == clear_pet_names.union(set_of("sweet dove bunny"))
 }
 
 const harm_words = set_of("""
@@ -75,7 +75,8 @@ fn speaks_of_harm(text: Str) -> Bool { words_in(text).any(word => harm_words.has
 fn line_may_mean_child(line: Str, voice: Voice) -> Bool {
   words_in(line).any(
     word => child_words.has(word) or match voice {
-      :verse => sung_child_words.has(word) or clear_pet_names.has(word) or names.pet_names.has(word)
+      :verse =>
+        sung_child_words.has(word) or clear_pet_names.has(word) or fillers.pet_names.has(word)
 
       // The narrator and the floor never address the child, and only use "love" as a verb.
       :prose => told_child_words.has(word) or (clear_pet_names.has(word) and word != "love")
@@ -189,7 +190,7 @@ test "harmless_lines.txt has only lines that are in use and need reading" {
 test "no couplet that the parent could sing speaks of both the child and harm" {
   set_time_limit(120s)
   stage = each(Stage.all)
-  scapegoat = each(excuses.scapegoats)
+  scapegoat = each(fillers.scapegoats)
   var threats = List<Text>()
   for creak in floor_words() {
     answers = replies.choices(creak, stage)

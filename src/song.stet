@@ -2,6 +2,7 @@
 import random { Rng }
 import ./couplets { Couplet }
 import ./excuses
+import ./fillers
 import ./heard { Heard }
 import ./replies
 import ./stages { Stage }
@@ -16,7 +17,7 @@ type Parent { scapegoat: Text, used: Set<Text> = Set() }
 pub fn compose(creaks: [Text], heard: Heard, edit rng: Rng) -> List<Couplet> {
   claim is_lullaby_for(result, creaks)
 
-  scapegoat = rng.choice(excuses.scapegoats) else panic("there's nothing to blame")
+  scapegoat = rng.choice(fillers.scapegoats) else panic("there's nothing to blame")
   spec blamed = scapegoat
   var parent = Parent { scapegoat }, song = List<Couplet>()
   for step, creak in creaks {
@@ -45,7 +46,7 @@ pub spec fn is_lullaby_for(song: [Couplet], creaks: [Text]) -> Bool {
   song.size == creaks.size
     and (every step, couplet in song { couplet.creak == creaks[step] })
     and repeats_no_line(song)
-    and any scapegoat in excuses.scapegoats {
+    and any scapegoat in fillers.scapegoats {
       every step, couplet in song { suits_step(couplet, step, song.size, scapegoat) }
     }
 }

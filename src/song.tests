@@ -37,7 +37,7 @@ test "each couplet comes from its own stage of the hall" (seed: Int) {
   var rng = random.new(seed)
   creaks = messages.for_seed(seed).words
   song = compose(creaks, Heard.of([]), edit rng)
-  scapegoat = excuses.scapegoats.first_where(name => song[0].excuse.contains(" {name}"))
+  scapegoat = fillers.scapegoats.first_where(name => song[0].excuse.contains(" {name}"))
     else panic("the song opens with nothing to blame")
 
   for step, couplet in song {

@@ -3,6 +3,7 @@ import ./couplets { Couplet }
 import ./feud { Move }
 import ./messages { Message }
 import ./names { Name }
+import ./title
 
 pub type Diary {
   pub readonly text: Text,  // This is kept as it was read, so that writing it back changes nothing.
@@ -11,18 +12,16 @@ pub type Diary {
   pub readonly sung_this_week: List<Text> = [],  // This is empty once night 7 is written.
 }
 
-pub fn Diary.new(number: Int) -> Diary { Diary { text: "{before_the_number}{number}\n", number } }
+pub fn Diary.new(number: Int) -> Diary { Diary { text: "{title.of(number)}\n", number } }
 
 pub data NotADiary { line_number: Int, expected: Text }
-
-const before_the_number = "LULLABY WITH FLOORBOARDS, No. "
 
 pub fn parse(text: Str) -> Diary {
   claim if succeeds { result.text == text }
 
   paragraphs = text.lines().split_where(line => line.is_empty())
-  number = read_title(paragraphs[0].first() else "")
-    else fail NotADiary { line_number: 1, expected: "a title like {before_the_number}7" }
+  number = title.number_in(paragraphs[0].first() else "")
+    else fail NotADiary { line_number: 1, expected: "a title like {title.of(7)}" }
   if paragraphs[0].size > 1 { fail NotADiary { line_number: 2, expected: "an empty line" } }
 
   var diary = Diary { text, number }, line_number = 3
@@ -36,11 +35,6 @@ pub fn parse(text: Str) -> Diary {
   }
 
   diary
-}
-
-fn read_title(line: Str) -> Int? {
-  number = try (try line.strip_prefix(before_the_number)).to_int()
-  if line == "{before_the_number}{number}" { number } else { none }
 }
 
 // `line_number` is where the night starts in the file.

@@ -7,6 +7,7 @@ import ./names { Name }
 import ./sections { Sections }
 import ./song
 import ./stages
+import ./title
 
 const narration: Sections = sections.load("narration.txt")
 const aftermaths: Sections = sections.load("aftermaths.txt")
@@ -26,7 +27,7 @@ pub fn pages(seed: Int, name: Name? = none) -> List<Text> uses nothing {
   message = messages.for_seed(seed)
   var rng = random.new(seed)
   lullaby = song.compose(message.words, Heard.of([]), edit rng)
-  tell("LULLABY WITH FLOORBOARDS, No. {seed}", lullaby, message, name, rng)
+  tell(title.of(seed), lullaby, message, name, rng)
 }
 
 // Returns the pages of any night. `top` is the title, with any line that goes directly below it.

@@ -8,6 +8,7 @@ import ./messages { Message }
 import ./names { Name }
 import ./song
 import ./story
+import ./title
 
 pub data Night { heading: Text, message: Message, pages: List<Text>, diary_after: Text }
 
@@ -37,7 +38,7 @@ pub fn plan(so_far: Diary, name: Name? = none) -> Night uses nothing {
 }
 
 fn top_lines(so_far: Diary) -> Text {
-  title = "LULLABY WITH FLOORBOARDS, No. {so_far.number}, {feud.heading(so_far.moves.size)}"
-  last_night = so_far.moves.last() else return title
-  "{title}\nLast night the floor said: {last_night.message.sentence()}"
+  first_line = "{title.of(so_far.number)}, {feud.heading(so_far.moves.size)}"
+  last_night = so_far.moves.last() else return first_line
+  "{first_line}\nLast night the floor said: {last_night.message.sentence()}"
 }

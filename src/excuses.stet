@@ -12,7 +12,8 @@ pub data Excuse {
   wordings: List<Text>,  // These differ only in their pet names.
 }
 
-// Whether the excuse was written for one creak, and fits no other.
+// Whether the excuse was written for one creak, and fits no other. Any other excuse has a gap for
+// the creak, <DUM> or <daDUM>, and both of those end in "DUM>".
 pub fn Excuse.is_tailored(self) -> Bool { not @pattern.contains("DUM>") }
 
 // Returns the excuses of this stage that can end on the creak.

@@ -11,6 +11,7 @@ pub fn Heard.of(lines: [Text]) -> Heard {
 }
 
 pub fn Heard.has(self, line: Str) -> Bool {
+  // Outlining a line takes time, which is saved on night 1 and on any night without a diary.
   not @outlines.is_empty() and @outlines.has(outline(line))
 }
 

@@ -18,6 +18,9 @@ pub fn compose(creaks: [Text], heard: Heard, edit rng: Rng) -> List<Couplet> {
   claim is_lullaby_for(result, creaks)
 
   scapegoat = rng.choice(fillers.scapegoats) else panic("there's nothing to blame")
+
+  // `scapegoat` moves into the parent, so the invariants need another name to say that it never
+  // changes. This is only for the proof, and copies nothing at run time.
   spec blamed = scapegoat
   var parent = Parent { scapegoat }, song = List<Couplet>()
   for step, creak in creaks {

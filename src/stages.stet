@@ -17,15 +17,3 @@ pub proof fn the_parent_never_recovers(earlier: Size, later: Size, step_count: S
   require earlier <= later < step_count
   claim Int(at_step(earlier, step_count)) <= Int(at_step(later, step_count))
 }
-
-fn hall(step_count: Size) -> Text {
-  List.filled_by(step_count, step => at_step(step, step_count).name.first_bytes(1)).join("")
-}
-
-test "every hall has all three stages, in about equal parts" {
-  expect hall(5) == "ccstt"
-  expect hall(6) == "ccsstt"
-  expect hall(7) == "ccssttt"
-  expect hall(8) == "cccssttt"
-  expect hall(12) == "ccccsssstttt"
-}

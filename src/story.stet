@@ -17,7 +17,8 @@ const aftermaths: Sections = sections.load("aftermaths.txt")
 pub fn pages(seed: Int, name: Name? = none) -> List<Text> uses nothing {
   // There's a page for each word of the message, in order. The floor creaks that word, and the
   // parent sings the lullaby's couplet for it. At the crib, the child says those words and no
-  // others.
+  // others. The claim fetches the message and spells the title for itself, so that it doesn't take
+  // the code's word for either. `said` is only for the proof, and costs nothing at run time.
   spec said = messages.for_seed(seed)
   claim any sung: List<Couplet> {
     song.is_lullaby_for(sung, said.words)
